@@ -1,0 +1,139 @@
+// Turns the time on a receiver's clock into the true time.
+import ./times { Time }
+
+// What a receiver's clock showed at a known true time.
+pub data Check { shown: Time, actual: Time }
+
+pub Check is Ordered
+
+pub fn Check.is_before(self, later: Check) -> Bool {
+  @shown < later.shown and @actual < later.actual
+}
+
+pub type Clock { pub readonly checks: List<Check> }
+  claim @checks.size > 0
+  claim every i in 0..@checks.size, j in i + 1..@checks.size { @checks[i].is_before(@checks[j]) }
+
+// Two checks that no clock which runs forward could give.
+pub data Contradiction { first: Check, second: Check }
+
+// The checks may be in any order, and may be repeated.
+pub fn Clock.new(take checks: List<Check>) -> Clock {
+  require checks.size > 0
+  claim if succeeds {
+    every check in old checks { result.checks.has(check) }
+  }
+
+  claim if succeeds {
+    every check in result.checks { (old checks).has(check) }
+  }
+
+  checks.sort()
+  checks.dedup()
+  for at in 1..checks.size {
+    invariant every i in 0..at, j in i + 1..at { checks[i].is_before(checks[j]) }
+
+    if not checks[at - 1].is_before(checks[at]) {
+      fail Contradiction { first: checks[at - 1], second: checks[at] }
+    }
+  }
+
+  Clock { checks }
+}
+
+// Whether this time is within the checks. If it isn't, its correction is only an estimate.
+pub fn Clock.covers(self, shown: Time) -> Bool {
+  @checks[0].shown <= shown <= @checks[@checks.size - 1].shown
+}
+
+// Whether `actual` is the nearest millisecond to the true time of `shown`, for a clock that drifts
+// steadily from one check to the other.
+pub spec fn is_steady(from: Check, to: Check, shown: Int, actual: Int) -> Bool {
+  error = (actual - from.actual) * (to.shown - from.shown)
+    - (shown - from.shown) * (to.actual - from.actual)
+  from.shown - to.shown < 2 * error <= to.shown - from.shown
+}
+
+// Returns the true time, or none if an estimate is outside the years 0 to 9999.
+//
+// Outside the checks, the clock is taken to keep its average rate from the first check to the last.
+// The rate between the two nearest would magnify a small slip in checks that are close together.
+pub fn Clock.correct(self, shown: Time) -> Time? {
+  claim every i in 1..@checks.size {
+    if @checks[i - 1].shown <= shown <= @checks[i].shown {
+      result is some(actual) and is_steady(@checks[i - 1], @checks[i], shown, actual)
+    }
+  }
+
+  claim every check in @checks {
+    if shown == check.shown { result == check.actual }
+  }
+
+  first = @checks[0]
+  last = @checks[@checks.size - 1]
+  if @checks.size == 1 { return Time.of(shown - first.shown + first.actual) }
+  if not @covers(shown) { return along_line(first, last, shown) }
+  if shown == first.shown { return first.actual }
+
+  next = @checks.partition_point(check => check.shown < shown)
+  along_line(@checks[next - 1], @checks[next], shown)
+}
+
+fn along_line(from: Check, to: Check, shown: Time) -> Time? {
+  require from.is_before(to)
+  claim if result is some(actual) { is_steady(from, to, shown, actual) }
+  claim if from.shown <= shown <= to.shown {
+    result is some(actual) and from.actual <= actual <= to.actual
+  }
+
+  claim if shown == from.shown { result == from.actual }
+  claim if shown == to.shown { result == to.actual }
+
+  span = i128(to.shown - from.shown)
+  scaled = i128(shown - from.shown) * (to.actual - from.actual)
+  rounded = (2 * scaled + span).floor_div(2 * span)
+  Time.of(try Int.of(rounded + from.actual))
+}
+
+// Correcting a clock never swaps two of its detections, even outside the checks.
+pub proof fn keeps_order(clock: Clock, earlier: Time, later: Time) {
+  require earlier <= later
+  claim if clock.correct(earlier) is some(a) and clock.correct(later) is some(b) { a <= b }
+
+  checks = clock.checks
+  if checks.size > 1 and clock.correct(earlier) is some(a) and clock.correct(later) is some(b) {
+    (first, last) = (checks[0], checks[checks.size - 1])
+    (i, j) = (line_of(checks, earlier), line_of(checks, later))
+    (a_from, a_to) = (checks[i.0], checks[i.1])
+    (b_from, b_to) = (checks[j.0], checks[j.1])
+    prove is_steady(a_from, a_to, earlier, a)
+    prove is_steady(b_from, b_to, later, b)
+    if i == j { steady_keeps_order(a_from, a_to, earlier, a, later, b) }
+    stays_beside_checks(a_from, a_to, earlier, a)
+    stays_beside_checks(b_from, b_to, later, b)
+  }
+}
+
+// The positions of the two checks that decide a time's correction.
+spec fn line_of(checks: [Check], shown: Int) -> (Int, Int) {
+  if checks.size > 1 and checks[0].shown <= shown <= checks[checks.size - 1].shown {
+    next = max(checks.find_where(check => check.shown >= shown) else 1, 1)
+    (next - 1, next)
+  } else {
+    (0, checks.size - 1)
+  }
+}
+
+proof fn steady_keeps_order(from: Check, to: Check, earlier: Int, a: Int, later: Int, b: Int) {
+  require from.is_before(to), earlier <= later
+  require is_steady(from, to, earlier, a), is_steady(from, to, later, b)
+  claim a <= b
+}
+
+proof fn stays_beside_checks(from: Check, to: Check, shown: Int, actual: Int) {
+  require from.is_before(to), is_steady(from, to, shown, actual)
+  claim if shown <= from.shown { actual <= from.actual }
+  claim if shown >= from.shown { actual >= from.actual }
+  claim if shown <= to.shown { actual <= to.actual }
+  claim if shown >= to.shown { actual >= to.actual }
+}
