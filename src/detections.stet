@@ -1,0 +1,54 @@
+// One fish's detections, with their clocks already corrected, and the rules about pairs of them.
+import ./times { Time }
+
+// A place along the river. The range is far longer than any river, and keeps the arithmetic exact.
+pub type Meters = Int where -1_000_000_000 <= it <= 1_000_000_000
+
+pub type MillimetersPerSecond = Int where it > 0
+pub type Milliseconds = Int where it >= 0
+
+pub data Limits { top_speed: MillimetersPerSecond, visit_gap: Milliseconds }
+
+// Detections sort by these fields in turn, so `time` has to come first. None of them may depend on
+// which log a detection came from, or on the order in which the logs were read.
+pub data Detection {
+  time: Time,
+  place: Meters,
+  station: Size,
+  receiver: Size,
+  shown: Time,        // The time on the receiver's clock.
+  is_estimate: Bool,  // Whether `shown` is outside the clock checks.
+}
+
+pub Detection is Ordered
+
+// Returns the detections in order of true time. Downloads often overlap, so repeats are merged, or
+// else a false detection would seem to confirm itself.
+pub fn merge(take heard: List<Detection>) -> List<Detection> {
+  claim every detection in old heard { result.has(detection) }
+  claim every detection in result { (old heard).has(detection) }
+  claim every i in 0..result.size, j in i + 1..result.size { result[i] < result[j] }
+  claim every i in 1..result.size { result[i - 1].time <= result[i].time }
+
+  heard.sort()
+  heard.dedup()
+  heard
+}
+
+pub fn distance(a: Detection, b: Detection) -> Int { (a.place - b.place).abs() }
+pub fn interval(a: Detection, b: Detection) -> Int { (a.time - b.time).abs() }
+
+// Whether one fish could have been at both. Exactly the top speed is possible.
+pub fn Limits.can_swim(self, a: Detection, b: Detection) -> Bool {
+  // Both sides are in micrometers.
+  claim result == ((a.place - b.place).abs() * 1_000_000 <= (a.time - b.time).abs() * @top_speed)
+
+  i128(distance(a, b)) * 1_000_000 <= i128(interval(a, b)) * @top_speed
+}
+
+// Whether two detections that follow one another belong to one visit.
+pub fn Limits.is_same_visit(self, a: Detection, b: Detection) -> Bool {
+  claim result == (a.station == b.station and (a.time - b.time).abs() <= @visit_gap)
+
+  a.station == b.station and interval(a, b) <= @visit_gap
+}

@@ -1,0 +1,48 @@
+// Groups a fish's detections into visits to stations.
+import ./detections { Detection, Limits }
+
+pub data Visit { detections: List<Detection> } where detections.size > 0
+
+pub fn Visit.arrival(self) -> Detection { @detections[0] }
+pub fn Visit.departure(self) -> Detection { @detections[@detections.size - 1] }
+
+pub spec fn is_unbroken(visit: Visit, limits: Limits) -> Bool {
+  every i in 1..visit.detections.size {
+    limits.is_same_visit(visit.detections[i - 1], visit.detections[i])
+  }
+}
+
+// A visit ends when the fish is heard at another station, or after a silence longer than the gap.
+pub fn split(track: [Detection], limits: Limits) -> List<Visit> {
+  claim result.flat_map(visit => visit.detections) == track
+  claim every visit in result { is_unbroken(visit, limits) }
+  claim every i in 1..result.size {
+    not limits.is_same_visit(result[i - 1].departure(), result[i].arrival())
+  }
+
+  var visits = List<Visit>(), start = 0
+  for at in 0..track.size {
+    invariant 0 <= start <= at and (start < track.size or start == at)
+    invariant if at == track.size { start == at }
+    invariant visits.flat_map(visit => visit.detections) == track[..start]
+    invariant every visit in visits { is_unbroken(visit, limits) }
+    invariant every i in start + 1..min(at + 1, track.size) {
+      limits.is_same_visit(track[i - 1], track[i])
+    }
+
+    invariant if visits.last() is some(last) and start < track.size {
+      not limits.is_same_visit(last.departure(), track[start])
+    }
+
+    invariant every i in 1..visits.size {
+      not limits.is_same_visit(visits[i - 1].departure(), visits[i].arrival())
+    }
+
+    end = at + 1
+    if end < track.size and limits.is_same_visit(track[at], track[end]) { continue }
+    visits.push(Visit { detections: copy track[start..end] })
+    start = end
+  }
+
+  visits
+}
