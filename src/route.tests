@@ -1,0 +1,49 @@
+import ./samples { limits, track_of }
+
+// Returns the positions that are kept. Each pair is a kilometer and a second, and 1 km takes 1,000
+// s.
+fn kept(pairs: [(Int, Int)]) -> List<Int> {
+  longest(track_of(pairs), limits).filter(stop => 0 <= stop < pairs.size)
+}
+
+test "a possible journey is kept whole, even if the fish turns around" {
+  expect kept([]).is_empty()
+  expect kept([(5, 0)]) == [0]
+  expect kept([(0, 0), (1, 1000), (2, 2000), (1, 3000)]) == [0, 1, 2, 3]
+}
+
+test "the isolated detections on either side of a false one survive" {
+  expect kept([(0, 0), (50, 500), (1, 1000)]) == [0, 2]
+}
+
+test "a false detection may come first or last" {
+  expect kept([(50, 0), (0, 10), (1, 1010)]) == [1, 2]
+  expect kept([(0, 10), (1, 1010), (50, 1020)]) == [0, 1]
+}
+
+test "between two journeys of the same length, the one with less swimming wins" {
+  expect kept([(50, 0), (0, 10), (1, 1010), (50, 1020)]) == [0, 3]
+}
+
+test "false detections may come together, or repeat between good ones" {
+  expect kept([(0, 0), (50, 10), (70, 20), (1, 1000)]) == [0, 3]
+  expect kept([(0, 0), (50, 10), (0, 20), (50, 30), (0, 40)]) == [0, 2, 4]
+}
+
+test "a false detection that only clashes on one side loses to the steadier journey" {
+  expect kept([(0, 0), (50, 10), (1, 100_000)]) == [0, 2]
+  expect kept([(1, 0), (50, 99_990), (0, 100_000)]) == [0, 2]
+  expect kept([(0, 0), (10, 30_000), (20, 30_010), (20, 60_000)]) == [0, 1, 3]
+}
+
+test "with nothing to choose between two detections, the earlier is kept" {
+  expect kept([(0, 0), (50, 10)]) == [0]
+}
+
+test "a visit of two detections outweighs any number of isolated ones" {
+  expect kept([(0, 0), (0, 200), (0, 400), (50, 500), (50, 510)]) == [3, 4]
+}
+
+test "an impossible move between two longer visits stands" {
+  expect kept([(0, 0), (0, 10), (20, 15), (50, 20), (50, 30)]) == [0, 1, 3, 4]
+}
