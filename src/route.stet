@@ -45,7 +45,8 @@ pub spec fn is_route_to(track: [Detection], stops: [Int], end: Int, limits: Limi
 }
 
 pub spec fn is_longest_route(track: [Detection], stops: [Int], limits: Limits) -> Bool {
-  is_route_to(track, stops, track.size, limits) and every other: [Int] {
+  fits_in_a_list = track.size + 2 <= 1 << 48  // Every route does, so `other` leaves none out.
+  fits_in_a_list and is_route_to(track, stops, track.size, limits) and every other: [Int] {
     if is_route_to(track, other, track.size, limits) { other.size <= stops.size }
   }
 }
