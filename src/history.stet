@@ -1,0 +1,77 @@
+// Builds one fish's history from all that was heard of it.
+import ./detections { Detection, Limits }
+import ./screening { Verdict }
+import ./visits { Visit }
+
+// The fish couldn't have swum between `detection` and `conflict`, which was kept.
+pub data Discard { detection: Detection, conflict: Detection }
+
+pub data History { visits: List<Visit>, discards: List<Discard> }
+
+pub spec fn History.kept(self) -> [Detection] { @visits.flat_map(visit => visit.detections) }
+
+// How many of the history's visits and discards hold this detection.
+pub spec fn History.count_of(self, detection: Detection) -> Int {
+  @kept().count_of(detection) + @discards.count(discard => discard.detection == detection)
+}
+
+// The detections may be in any order, and may be repeated.
+pub fn build(heard: [Detection], limits: Limits) -> History {
+  // No detection vanishes, is counted twice or is made up.
+  claim every detection: Detection {
+    result.count_of(detection) == if heard.has(detection) { 1 } else { 0 }
+  }
+
+  from_track(detections.merge(copy heard), limits)
+}
+
+fn from_track(track: [Detection], limits: Limits) -> History {
+  claim every detection: Detection { result.count_of(detection) == track.count_of(detection) }
+
+  // The visits hold just the detections that were judged fit to keep, in their order.
+  claim result.kept() == kept_of(track, screening.judge(track, limits), track.size)
+  claim every discard in result.discards {
+    result.kept().has(discard.conflict) and not limits.can_swim(discard.detection, discard.conflict)
+  }
+
+  verdicts = screening.judge(track, limits)
+  var kept = List<Detection>(), discards = List<Discard>()
+  for at, detection in track {
+    invariant kept == kept_of(track, verdicts, at)
+    invariant every other: Detection {
+      kept.count_of(other) + discards.count(discard => discard.detection == other)
+        == track[..at].count_of(other)
+    }
+
+    invariant every i in 0..at {
+      if verdicts[i] is :kept { kept.has(track[i]) }
+    }
+
+    invariant every discard in discards {
+      not limits.can_swim(discard.detection, discard.conflict)
+        and any i in 0..track.size { verdicts[i] is :kept and track[i] == discard.conflict }
+    }
+
+    match verdicts[at] {
+      :kept => kept.push(detection)
+      :discarded(conflict) => discards.push(Discard { detection, conflict: track[conflict] })
+    }
+  }
+
+  History { visits: visits.split(kept, limits), discards }
+}
+
+spec fn kept_of(track: [Detection], verdicts: [Verdict], size: Int) -> [Detection] {
+  if size <= 0 or size > track.size or size > verdicts.size { return [] }
+  earlier = kept_of(track, verdicts, size - 1)
+  if verdicts[size - 1] is :kept { earlier + [track[size - 1]] } else { earlier }
+}
+
+// A history depends only on which detections were heard, and not on their order or repeats.
+pub proof fn reading_order_is_ignored(a: [Detection], b: [Detection], limits: Limits) {
+  require every detection in a { b.has(detection) }
+  require every detection in b { a.has(detection) }
+  claim build(a, limits) == build(b, limits)
+
+  same_members_sorted(detections.merge(a), detections.merge(b), (x, y) => x < y)
+}
