@@ -1,0 +1,31 @@
+fn read(text: Str) -> List<(Text, Int)> {
+  var found = List<(Text, Int)>()
+  each_row(text, ["tag", "time"], row => found.push((row.text(0), row.time(1))))
+  found
+}
+
+test "columns are found by heading, in a file as a spreadsheet saves it" {
+  expect read("\u{feff}Time,depth, TAG \r\n\r\n1970-01-01 00:00:01,3,\" a,b \"\r\n")
+    == [("a,b", 1000)]
+}
+
+test "a file may have headings and no rows" { expect read("tag,time\n").is_empty() }
+
+test "a missing or repeated column is refused" {
+  expect read("") fails Problem { line: none, message: "there's no column called tag" }
+  expect read("tag,when\n") fails Problem { line: none, message: "there's no column called time" }
+  expect read("tag,time,Tag\n") fails Problem {
+    line: none,
+    message: "there's more than one column called tag",
+  }
+}
+
+test "a bad row is refused with its line" {
+  expect read("tag,time\n\n ,x\n") fails Problem { line: 3, message: "tag is blank" }
+  expect read("tag,time\na,noon\n") fails Problem {
+    line: 2,
+    message: "time should be like 2026-05-01 06:30:00, but is \"noon\"",
+  }
+
+  expect read("tag,time\na,1970-01-01 00:00:01\nb") fails Problem { line: 3, .. }
+}
