@@ -1,0 +1,61 @@
+fn stations(lines: Str) -> River { read_stations("station,km,receiver\n{lines}") }
+
+fn with_clocks(lines: Str) -> River {
+  var river = stations("Weir,1,R1\nWeir,1,R2")
+  river.read_clocks("receiver,receiver_time,true_time\n{lines}")
+  river
+}
+
+test "a station may have several receivers, and the order of the rows doesn't matter" {
+  river = stations(
+    each("Weir,12.3456,R1\nBay,-2,R3\nWeir,12.346,R2", "Bay,-2,R3\nWeir,12.346,R2\nWeir,12.346,R1")
+  )
+  expect river.stations
+    == [Station { name: "Bay", place: -2000 }, Station { name: "Weir", place: 12_346 }]
+  expect river.receivers.map(receiver => "{receiver.name} {receiver.station}")
+    == ["R1 1", "R2 1", "R3 0"]
+}
+
+test "a distance has to be a number" {
+  km = each("far", "1 km", "NaN", "inf", "1000000.001", "-1e300")
+  expect stations("Weir,{km},R1") fails Problem { line: 2, .. }
+}
+
+test "a station or a receiver can't be in two places" {
+  expect stations("Weir,1,R1\nWeir,2,R2") fails Problem {
+    line: 3,
+    message: "station Weir already has a different km",
+  }
+
+  expect stations("Weir,1,R1\nBay,2,R1") fails Problem {
+    line: 3,
+    message: "receiver R1 is already at a different station",
+  }
+}
+
+test "each receiver gets its own checks" {
+  river = with_clocks("R2,1970-01-01 00:00:05,1970-01-01 00:00:03")
+  expect river.receivers[0].clock is none
+  expect river.receivers[1].clock?.checks == [Check { shown: 5000, actual: 3000 }]
+}
+
+test "a check of an unknown receiver is refused, since it's probably mistyped" {
+  expect with_clocks("r1,1970-01-01 00:00:05,1970-01-01 00:00:03") fails Problem {
+    line: 2,
+    message: "receiver r1 isn't in the stations file",
+  }
+}
+
+test "checks that contradict each other are both named" {
+  _ = with_clocks(
+    "R1,2026-05-01 00:00:00,2026-05-01 00:00:00\nR1,2026-09-01 00:00:00,2025-09-01 00:00:00"
+  ) catch e {
+    expect e.message
+      == "the clock of receiver R1 doesn't run forward between two checks: "
+        + "it showed 2026-05-01T00:00:00.000Z at 2026-05-01T00:00:00.000Z, "
+        + "and 2026-09-01T00:00:00.000Z at 2025-09-01T00:00:00.000Z"
+    return
+  }
+
+  expect false
+}
