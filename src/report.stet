@@ -1,0 +1,158 @@
+// Writes every fish's history and discards as CSV, with a summary for the terminal.
+import csv
+import ./detections { Detection, Limits, distance, interval }
+import ./history { Discard }
+import ./river { River }
+import ./season { Season }
+import ./times
+import ./visits { Visit }
+
+pub data Report { histories: Text, discards: Text, summary: Text }
+
+data Totals {
+  fish: Int = 0,
+  visits: Int = 0,
+  kept: Int = 0,
+  discarded: Int = 0,
+  rows_read: Int = 0,
+  too_fast: Int = 0,
+  estimated: Int = 0,
+}
+
+// What a reader should know before trusting a row.
+data Notes { is_too_fast: Bool = false, is_estimate: Bool }
+
+const history_columns: List<Text> = [
+  "tag", "visit", "station", "km", "arrived", "departed", "detections", "speed_m_s", "notes",
+]
+
+const discard_columns: List<Text> = [
+  "tag", "station", "km", "time", "receiver", "receiver_time", "reason", "notes",
+]
+
+pub fn write(season: Season, limits: Limits) -> Report {
+  var histories = new_table(history_columns), discards = new_table(discard_columns)
+  var totals = Totals {}
+  season.each_fish((tag, heard) => {
+    fish = history.build(heard, limits)
+    totals.fish += 1
+    totals.rows_read += heard.size
+    for at, visit in fish.visits {
+      origin = if at > 0 { some(fish.visits[at - 1].departure()) } else { none }
+      notes = Notes {
+        is_too_fast: origin is some(from) and not limits.can_swim(from, visit.arrival()),
+        is_estimate: visit.detections.any(detection => detection.is_estimate),
+      }
+
+      histories.write_row(visit_row(season.river, tag, at + 1, visit, origin, notes))
+      totals.add_visit(visit, notes)
+    }
+
+    for discard in fish.discards {
+      discards.write_row(discard_row(season.river, tag, discard, limits))
+    }
+
+    totals.discarded += fish.discards.size
+  })
+
+  Report {
+    histories: histories.take_text(),
+    discards: discards.take_text(),
+    summary: totals.summary(),
+  }
+}
+
+// These files get opened in spreadsheets, so a garbled tag mustn't run there as a formula.
+fn new_table(columns: [Text]) -> csv.Writer {
+  var writer = csv.Writer.for_people(',', line_ending: :lf)
+  writer.write_row(columns)
+  writer
+}
+
+fn visit_row(
+  river: River,
+  tag: Str,
+  number: Int,
+  visit: Visit,
+  origin: Detection?,
+  notes: Notes,
+) -> List<Text> {
+  arrival = visit.arrival()
+  speed = if origin is some(from) { speed_between(from, arrival) } else { none }
+  [
+    tag,
+    "{number}",
+    river.stations[arrival.station].name,
+    thousandths(arrival.place),
+    times.format(arrival.time),
+    times.format(visit.departure().time),
+    "{visit.detections.size}",
+    if speed is some(known) { thousandths(known) } else { "" },
+    notes.text(),
+  ]
+}
+
+fn discard_row(river: River, tag: Str, discard: Discard, limits: Limits) -> List<Text> {
+  detection = discard.detection
+  [
+    tag,
+    river.stations[detection.station].name,
+    thousandths(detection.place),
+    times.format(detection.time),
+    river.receivers[detection.receiver].name,
+    times.format(detection.shown),
+    reason(river, discard, limits),
+    Notes { is_estimate: detection.is_estimate or discard.conflict.is_estimate }.text(),
+  ]
+}
+
+fn reason(river: River, discard: Discard, limits: Limits) -> Text {
+  (detection, conflict) = (discard.detection, discard.conflict)
+  other = "{river.stations[conflict.station].name} at {times.format(conflict.time)}"
+  km = thousandths(distance(detection, conflict))
+  speed = speed_between(detection, conflict)
+    else return "isolated: the fish was {km} km away at the same instant ({other})"
+
+  direction = if conflict.time < detection.time { "from" } else { "to" }
+  "isolated: {km} km {direction} {other} in {thousandths(interval(detection, conflict))} s "
+    + "needs {thousandths(speed)} m/s (top speed {thousandths(limits.top_speed)} m/s)"
+}
+
+// Returns millimeters per second, or none for two places at one instant. It's rounded up, so that
+// an impossible speed never prints as the top speed.
+fn speed_between(a: Detection, b: Detection) -> Int? {
+  claim every limits: Limits {
+    limits.can_swim(a, b) == (result is some(speed) and speed <= limits.top_speed)
+  }
+
+  if distance(a, b) == 0 { return 0 }
+  if interval(a, b) == 0 { return none }
+  (distance(a, b) * 1_000_000).ceil_div(interval(a, b))
+}
+
+type Thousandths = Decimal(3)
+
+fn thousandths(count: Int) -> Text { Thousandths.units(count).text().without_trailing_zeros() }
+
+fn Notes.text(self) -> Text {
+  var words = List<Text>()
+  if @is_too_fast { words.push("too_fast") }
+  if @is_estimate { words.push("outside_clock_checks") }
+  words.join(" ")
+}
+
+fn Totals.add_visit(edit self, visit: Visit, notes: Notes) {
+  @visits += 1
+  @kept += visit.detections.size
+  if notes.is_too_fast { @too_fast += 1 }
+  if notes.is_estimate { @estimated += 1 }
+}
+
+fn Totals.summary(self) -> Text {
+  """
+    Fish: {@fish}
+    Detections: {@kept} kept, {@discarded} discarded, {@rows_read - @kept - @discarded} repeated
+    Visits: {@visits}, with {@too_fast} marked too_fast and {@estimated} marked outside_clock_checks
+
+    """
+}
