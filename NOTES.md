@@ -23,3 +23,18 @@
    detections on either side of it survive.
 5. No detection vanishes: each is in exactly one visit, or in the list of discards.
 6. A run never overwrites one of its inputs, or leaves histories beside another run's discards.
+
+## Other rules
+
+- One bad row stops the run before anything is saved, and the message names its file and line. That
+  includes a receiver that isn't in the stations file, whether it's in a log or in a clock check.
+- A receiver's checks are refused unless its time and the true time both rise from each to the next.
+- Names and tags are compared exactly, apart from spaces around them. Headings may be in any case.
+- Times are kept to the millisecond, distances to the meter, and speeds to 0.001 m/s, rounded up.
+- Exactly the top speed is possible, and a silence of exactly the gap doesn't end a visit.
+- Speed is judged between the stations themselves, with no allowance for how far a receiver hears.
+- Two receivers at one station that hear the same ping give two detections, so neither is isolated.
+- Detections at the same instant are ordered by km, then station name, then receiver name.
+- `speed_m_s` is blank for a first visit, and for a move that took no time.
+- A cell that a spreadsheet would run as a formula is written with a `'` before it.
+- A run replaces the folder's last results. If it's cut short, histories.csv may be missing.
