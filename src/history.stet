@@ -37,7 +37,6 @@ fn from_track(track: [Detection], limits: Limits) -> History {
   verdicts = screening.judge(track, limits)
   var kept = List<Detection>(), discards = List<Discard>()
   for at, detection in track {
-    invariant kept == kept_of(track, verdicts, at)
     invariant every other: Detection {
       kept.count_of(other) + discards.count(discard => discard.detection == other)
         == track[..at].count_of(other)

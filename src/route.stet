@@ -75,7 +75,6 @@ pub fn longest(track: [Detection], limits: Limits) -> List<Int> {
   var stops = List.filled(approaches[track.size + 1].size, start), stop = track.size
   for i in reverse 1..stops.size {
     invariant start <= stop <= track.size and approaches[stop + 1].size == i
-    invariant stops[0] == start
     invariant if i == stops.size {
       stop == track.size
     } else {
@@ -108,7 +107,6 @@ fn best_approach(track: [Detection], approaches: [Approach], limits: Limits) -> 
     invariant every at in from..to { at >= 0 and is_isolated(track, at, limits) or at == start }
     invariant is_real(track, approaches, to, best, limits)
     invariant every at in from..to { is_no_worse(track, approaches, at, to, best, limits) }
-    invariant if from == start { best.size > 0 }
 
     before = approaches[from + 1]
     if before.largest_size + 1 < best.size { break }  // Nothing earlier can catch up.

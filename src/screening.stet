@@ -40,8 +40,9 @@ pub fn judge(track: [Detection], limits: Limits) -> List<Verdict> {
   var verdicts = List<Verdict>(), next = 1
   for at in 0..track.size {
     invariant verdicts.size == at
+
+    // The walk is on the leg that ends at `stops[next]`.
     invariant 0 < next < stops.size and stops[next - 1] < at <= stops[next]
-    invariant every i in 0..at { (verdicts[i] is :kept) == stops.has(i) }
     invariant every i in 0..at {
       if verdicts[i] is :discarded(conflict) {
         is_isolated(track, i, limits)

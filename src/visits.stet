@@ -22,20 +22,13 @@ pub fn split(track: [Detection], limits: Limits) -> List<Visit> {
 
   var visits = List<Visit>(), start = 0
   for at in 0..track.size {
-    invariant 0 <= start <= at and (start < track.size or start == at)
-    invariant if at == track.size { start == at }
     invariant visits.flat_map(visit => visit.detections) == track[..start]
-    invariant every visit in visits { is_unbroken(visit, limits) }
     invariant every i in start + 1..min(at + 1, track.size) {
       limits.is_same_visit(track[i - 1], track[i])
     }
 
     invariant if visits.last() is some(last) and start < track.size {
       not limits.is_same_visit(last.departure(), track[start])
-    }
-
-    invariant every i in 1..visits.size {
-      not limits.is_same_visit(visits[i - 1].departure(), visits[i].arrival())
     }
 
     end = at + 1

@@ -68,8 +68,5 @@ proof fn no_route_is_longer(
   require is_route_to(track, stops, track.size, limits), 0 <= i < stops.size
   claim start <= stops[i] <= track.size and approaches[stops[i] + 1].size > i
 
-  if i > 0 {
-    no_route_is_longer(track, approaches, stops, i - 1, limits)
-    prove is_no_worse(track, approaches, stops[i - 1], stops[i], approaches[stops[i] + 1], limits)
-  }
+  if i > 0 { no_route_is_longer(track, approaches, stops, i - 1, limits) }
 }

@@ -11,12 +11,6 @@ proof fn stops_rise(track: [Detection], stops: [Int], end: Int, limits: Limits) 
   }
 }
 
-proof fn is_no_longer(track: [Detection], other: [Int], stops: [Int], limits: Limits) {
-  require route.is_longest_route(track, stops, limits)
-  require route.is_route_to(track, other, track.size, limits)
-  claim other.size <= stops.size
-}
-
 // A detection that the fish could reach from both sides would have made a longer route.
 proof fn skipped_is_impossible(
   track: [Detection],
@@ -34,7 +28,6 @@ proof fn skipped_is_impossible(
       and route.is_leg(track, at, stops[next], limits) {
     longer = stops[..next] + [at] + stops[next..]
     stops_rise(track, longer, track.size, limits)
-    is_no_longer(track, longer, stops, limits)
   }
 }
 
@@ -53,9 +46,7 @@ proof fn consecutive_is_leg(
 
   stops_rise(track, stops, track.size, limits)
   if stops.find(from) is some(i) and stops.find(to) is some(j) {
-    prove i < j
     prove from < stops[i + 1] <= to and stops.has(stops[i + 1])
-    prove stops[i + 1] == to
   }
 }
 
@@ -99,17 +90,7 @@ proof fn good_stops_are_a_route(track: [Detection], is_false: [Bool], end: Int, 
   )
   decreases end + 1
 
-  if end > start {
-    good_stops_are_a_route(track, is_false, end - 1, limits)
-    if not is_stray(is_false, end) {
-      prove route.is_leg(
-        track,
-        if is_stray(is_false, end - 1) { end - 2 } else { end - 1 },
-        end,
-        limits,
-      )
-    }
-  }
+  if end > start { good_stops_are_a_route(track, is_false, end - 1, limits) }
 }
 
 // A route can only take in a false detection by skipping the good ones on both its sides. So once
@@ -132,7 +113,6 @@ proof fn detour_falls_behind(
   if i > 0 {
     detour_falls_behind(track, is_false, stops, i - 1, limits)
     (from, to) = (stops[i - 1], stops[i])
-    prove route.is_leg(track, from, to, limits)
     leg_gains_at_most_one(track, is_false, from, to, limits)
   }
 }
@@ -151,12 +131,6 @@ proof fn leg_gains_at_most_one(
     not is_stray(is_false, from) and every at in from + 1..to { is_stray(is_false, at) }
   }
 
-  good_count_rises(is_false, from, to - 1)
-  if from < to - 1 {
-    good_count_rises(is_false, from, to - 2)
-    good_count_rises(is_false, from + 1, to - 1)
-  }
-
   if from < to - 2 { good_count_rises(is_false, from + 2, to - 1) }
 }
 
@@ -173,6 +147,5 @@ proof fn only_strays_are_skipped(
   good_stops_are_a_route(track, is_false, track.size, limits)
   good = good_stops(is_false, track.size)
   stops_rise(track, good, track.size, limits)
-  is_no_longer(track, good, stops, limits)
   detour_falls_behind(track, is_false, stops, stops.size - 1, limits)
 }
