@@ -17,6 +17,8 @@ pub spec fn History.count_of(self, detection: Detection) -> Int {
 
 // The detections may be in any order, and may be repeated.
 pub fn build(heard: [Detection], limits: Limits) -> History {
+  claim result == from_track(detections.merge(heard), limits)
+
   // No detection vanishes, is counted twice or is made up.
   claim every detection: Detection {
     result.count_of(detection) == if heard.has(detection) { 1 } else { 0 }
@@ -30,6 +32,11 @@ fn from_track(track: [Detection], limits: Limits) -> History {
 
   // The visits hold just the detections that were judged fit to keep, in their order.
   claim result.kept() == kept_of(track, screening.judge(track, limits), track.size)
+  claim every visit in result.visits { visits.is_unbroken(visit, limits) }
+  claim every i in 1..result.visits.size {
+    not limits.is_same_visit(result.visits[i - 1].departure(), result.visits[i].arrival())
+  }
+
   claim every discard in result.discards {
     result.kept().has(discard.conflict) and not limits.can_swim(discard.detection, discard.conflict)
   }

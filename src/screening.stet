@@ -11,6 +11,11 @@ pub type Verdict = kept | discarded(conflict: Size)
 pub fn judge(track: [Detection], limits: Limits) -> List<Verdict> {
   claim result.size == track.size
 
+  // As few as possible are discarded.
+  claim every at in 0..track.size {
+    (result[at] is :kept) == route.longest(track, limits).has(at)
+  }
+
   // Only an isolated detection is discarded, and its reason is true.
   claim every at in 0..track.size {
     if result[at] is :discarded(conflict) {
