@@ -75,8 +75,9 @@ Proved, for every input:
 - If a possible journey has isolated false detections scattered through it, each out of reach of a
   good detection on both sides, then all the false ones are discarded and all the good ones survive.
 
-Those proofs take the program's own test of "isolated" as given. That test is only checked against a
-model that tries every choice of discards, as is the choice by least effort. These are also only
-tested: reading the files, giving each detection its receiver's clock and place, filing it by tag,
-the wording and order of the output, and saving it safely. test/season.py checks that the built
-program recovers a simulated season from 800,000 detections.
+Those proofs take as given the program's own tests of "isolated" and, for "as few as possible", of
+which moves may stand. Those two are only checked against a model that tries every choice of
+discards, as is the choice by least effort. These are also only tested: reading the files, giving
+each detection its receiver's clock and place, filing it by tag, the wording and order of the
+output, and saving it safely. test/season.py checks that the built program recovers a simulated
+season from 800,000 detections.
