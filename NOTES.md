@@ -35,6 +35,7 @@
 - Speed is judged between the stations themselves, with no allowance for how far a receiver hears.
 - Two receivers at one station that hear the same ping give two detections, so neither is isolated.
 - Detections at the same instant are ordered by km, then station name, then receiver name.
-- `speed_m_s` is blank for a first visit, and for a move that took no time.
+- A discard's reason names the kept detection before it if that's out of reach, or else the one after.
+- `speed_m_s` is blank for a first visit, and for a move to another km that took no time.
 - A cell that a spreadsheet would run as a formula is written with a `'` before it.
 - A run replaces the folder's last results. If it's cut short, histories.csv may be missing.

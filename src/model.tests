@@ -1,6 +1,5 @@
 // Compares whole reports with a slow model of the README's rules, which calls none of the program's
 // own logic. The model knows the true times, while the program is given drifting clocks.
-import csv
 import time
 import ./detections { Limits }
 import ./report { Report }
@@ -9,7 +8,7 @@ import ./rows { Problem }
 import ./season { Season }
 
 // A fish covers 1 km in two ticks, and two ticks is the longest silence within a visit.
-const tick_seconds = 500
+const tick_ms = 500_000
 const limits = Limits { top_speed: 1000, visit_gap: 1_000_000 }
 
 // In order of place, then station, then name, which is how detections at one instant are ordered.
@@ -27,53 +26,78 @@ type Tick = Int where 0 <= it <= 20
 data Ping { tag: Tag, tick: Tick, receiver: Receiver }
 type Pings = List<Ping> where it.size <= 10
 
+// A row of a log, with its true time. Times are in milliseconds since the start of the season.
+data Heard { tag: Tag, receiver: Receiver, shown: Int, time: Int }
+
+fn stamp(ms: Int) -> Text { time.format_ms(Moment.from_ms(1_800_000_000_000 + ms)) }
+
 // A clock's error at the start, and the seconds that it gains each tick before and after tick 10.
 data Drift { offset: i16, early: i8, late: i8 }
 
-fn stamp(second: Int) -> Text { time.format_ms(Moment.from_seconds(1_800_000_000 + second)) }
-
-fn Drift.shown(self, tick: Int) -> Text {
+fn Drift.shown(self, tick: Int) -> Int {
   gained = min(tick, 10) * Int(@early) + max(tick - 10, 0) * Int(@late)
-  stamp(tick * tick_seconds + Int(@offset) + gained)
+  tick * tick_ms + (Int(@offset) + gained) * 1000
+}
+
+fn hear(pings: [Ping], drifts: [Drift; 6]) -> List<Heard> {
+  pings.map(ping => Heard {
+    tag: ping.tag,
+    receiver: ping.receiver,
+    shown: drifts[Int(ping.receiver)].shown(ping.tick),
+    time: ping.tick * tick_ms,
+  })
+}
+
+fn stations_file() -> Text {
+  lines = Receiver.all.map(receiver => "{receiver.station},{receiver.km},{receiver.name}\n")
+  "station,km,receiver\n{lines.join("")}"
+}
+
+fn log_file(log: [Heard]) -> Text {
+  lines = log.map(row => "{row.receiver.name},{stamp(row.shown)},{row.tag.name}\n")
+  "receiver,time,tag\n{lines.join("")}"
 }
 
 fn input_files(pings: [Ping], drifts: [Drift; 6]) -> [Text; 3] {
-  var stations = "station,km,receiver\n", clocks = "receiver,receiver_time,true_time\n"
+  var clocks = "receiver,receiver_time,true_time\n"
   for receiver in Receiver.all {
-    stations.add("{receiver.station},{receiver.km},{receiver.name}\n")
     for tick in [20, 0, 10] {
-      clocks.add(
-        "{receiver.name},{drifts[Int(receiver)].shown(tick)},{stamp(tick * tick_seconds)}\n"
-      )
+      shown = drifts[Int(receiver)].shown(tick)
+      clocks.add("{receiver.name},{stamp(shown)},{stamp(tick * tick_ms)}\n")
     }
   }
 
-  var log = "receiver,time,tag\n"
-  for ping in pings {
-    log.add("{ping.receiver.name},{drifts[Int(ping.receiver)].shown(ping.tick)},{ping.tag.name}\n")
-  }
-
-  [stations, clocks, log]
+  [stations_file(), clocks, log_file(hear(pings, drifts))]
 }
 
-fn report_of(files: [Text; 3]) -> Report {
+// The files are the stations, the clock checks and then the logs.
+fn report_of(files: [Text]) -> Report {
   var surveyed = river.read_stations(files[0])
   surveyed.read_clocks(files[1])
   var heard = Season(surveyed)
-  heard.read_log(files[2])
+  for log in files[2..] { heard.read_log(log) }
   report.write(heard, limits)
 }
 
-fn continues(a: Ping, b: Ping) -> Bool {
-  a.receiver.station == b.receiver.station and b.tick - a.tick <= 2
+fn meters(a: Heard, b: Heard) -> Int { 1000 * (a.receiver.km - b.receiver.km).abs() }
+
+// In each of these, `a` is the earlier.
+fn continues(a: Heard, b: Heard) -> Bool {
+  a.receiver.station == b.receiver.station and b.time - a.time <= 2 * tick_ms
 }
 
-fn is_too_fast(a: Ping, b: Ping) -> Bool {
-  2 * (a.receiver.km - b.receiver.km).abs() > b.tick - a.tick
+fn is_too_fast(a: Heard, b: Heard) -> Bool { 1000 * meters(a, b) > b.time - a.time }
+
+fn speed(a: Heard, b: Heard) -> Text {
+  if meters(a, b) == 0 { return "0" }
+  if a.time == b.time { return "" }
+  thousandths((1_000_000 * meters(a, b) - 1) / (b.time - a.time) + 1)
 }
+
+fn thousandths(count: Int) -> Text { "{F64(count) / 1000.0}" }
 
 // Tries every set of detections to keep, and returns the best as a flag for each.
-fn model_choice(track: [Ping]) -> List<Bool> {
+fn model_choice(track: [Heard]) -> List<Bool> {
   is_lone = List.filled_by(track.size, i => {
     not (i > 0 and continues(track[i - 1], track[i]))
       and not (i + 1 < track.size and continues(track[i], track[i + 1]))
@@ -82,7 +106,7 @@ fn model_choice(track: [Ping]) -> List<Bool> {
   var allowed = List<(Int, Int, Int)>()
   for set in 0..1 << track.size {
     var dropped = 0, effort = 0, is_allowed = true, previous: Int? = none
-    for i, ping in track {
+    for i, row in track {
       if ((set >> i) & 1) == 0 {
         dropped += 1
         if not is_lone[i] { is_allowed = false }
@@ -90,10 +114,8 @@ fn model_choice(track: [Ping]) -> List<Bool> {
       }
 
       if previous is some(p) {
-        if is_too_fast(track[p], ping) and (is_lone[p] or is_lone[i]) { is_allowed = false }
-        meters = 1000 * (ping.receiver.km - track[p].receiver.km)
-        effort += meters * meters * 1_000_000
-          / max((ping.tick - track[p].tick) * tick_seconds * 1000, 1)
+        if is_too_fast(track[p], row) and (is_lone[p] or is_lone[i]) { is_allowed = false }
+        effort += meters(track[p], row).pow(2) * 1_000_000 / max(row.time - track[p].time, 1)
       }
 
       previous = i
@@ -106,48 +128,77 @@ fn model_choice(track: [Ping]) -> List<Bool> {
   List.filled_by(track.size, i => ((best >> i) & 1) == 1)
 }
 
-fn model_visits(kept: [Ping]) -> List<Text> {
+fn model_visits(kept: [Heard]) -> List<Text> {
   var visits = List<Text>(), first = 0
-  for i, ping in kept {
-    if i + 1 < kept.size and continues(ping, kept[i + 1]) { continue }
-    span = "{stamp(kept[first].tick * tick_seconds)} {stamp(ping.tick * tick_seconds)}"
+  for i, row in kept {
+    if i + 1 < kept.size and continues(row, kept[i + 1]) { continue }
+    place = "{row.receiver.station},{row.receiver.km}"
+    stay = "{stamp(kept[first].time)},{stamp(row.time)},{i + 1 - first}"
+    move = if first > 0 { speed(kept[first - 1], kept[first]) } else { "" }
     note = if first > 0 and is_too_fast(kept[first - 1], kept[first]) { "too_fast" } else { "" }
-    place = "{ping.receiver.station} {ping.receiver.km}"
-    visits.push("{ping.tag.name} {visits.size + 1} {place} {span} {i + 1 - first} {note}")
+    visits.push("{row.tag.name},{visits.size + 1},{place},{stay},{move},{note}\n")
     first = i + 1
   }
 
   visits
 }
 
-fn columns(table: Str, wanted: [Int]) -> List<Text> {
-  csv.rows(table, ',')[1..].map(cells => wanted.map(column => cells[column]).join(" "))
+// `earlier` is the number of kept detections that come before the discarded one.
+fn model_discard(row: Heard, kept: [Heard], earlier: Int) -> Text {
+  is_too_soon = earlier > 0 and is_too_fast(kept[earlier - 1], row)
+  conflict = kept[if is_too_soon { earlier - 1 } else { earlier }]
+  (from, to, direction) = if is_too_soon { (conflict, row, "from") } else { (row, conflict, "to") }
+  (km, other) = (meters(from, to) / 1000, "{conflict.receiver.station} at {stamp(conflict.time)}")
+  reason = if from.time == to.time {
+    "the fish was {km} km away at the same instant ({other})"
+  } else {
+    "{km} km {direction} {other} in {thousandths(to.time - from.time)} s "
+      + "needs {speed(from, to)} m/s (top speed 1 m/s)"
+  }
+
+  place = "{row.receiver.station},{row.receiver.km}"
+  "{row.tag.name},{place},{stamp(row.time)},{row.receiver.name},{stamp(row.shown)},"
+    + "isolated: {reason},\n"
 }
 
-test "the report matches the model, however the clocks drift" (pings: Pings, drifts: [Drift; 6]) {
-  var visits = List<Text>(), discards = List<Text>()
+fn model_report(log: [Heard]) -> Report {
+  var visits = List<Text>(), discards = List<Text>(), fish = 0, kept_count = 0, repeats = 0
   for tag in Tag.all {
-    var track =
-      pings.filter(ping => ping.tag == tag).sorted_by(ping => (ping.tick, Int(ping.receiver)))
+    heard = log.filter(row => row.tag == tag)
+    var track = heard.sorted_by(row => (row.time, Int(row.receiver), row.shown))
     track.dedup()
     is_kept = model_choice(track)
-    var kept = List<Ping>()
-    for i, ping in track {
-      if is_kept[i] {
-        kept.push(ping)
-        continue
-      }
+    var kept = List<Heard>()
+    for i, row in track {
+      if is_kept[i] { kept.push(row) }
+    }
 
-      shown = drifts[Int(ping.receiver)].shown(ping.tick)
-      discards.push("{tag.name} {stamp(ping.tick * tick_seconds)} {ping.receiver.name} {shown}")
+    for i, row in track {
+      if not is_kept[i] {
+        discards.push(model_discard(row, kept, is_kept[..i].count(it => it)))
+      }
     }
 
     visits.append(model_visits(kept))
+    if not heard.is_empty() { fish += 1 }
+    kept_count += kept.size
+    repeats += heard.size - track.size
   }
 
+  too_fast = visits.count(visit => visit.contains("too_fast"))
+  Report {
+    histories: "tag,visit,station,km,arrived,departed,detections,speed_m_s,notes\n"
+      + visits.join(""),
+    discards: "tag,station,km,time,receiver,receiver_time,reason,notes\n" + discards.join(""),
+    summary: "Fish: {fish}\n"
+      + "Detections: {kept_count} kept, {discards.size} discarded, {repeats} repeated\n"
+      + "Visits: {visits.size}, with {too_fast} marked too_fast and 0 marked outside_clock_checks\n",
+  }
+}
+
+test "the report matches the model, however the clocks drift" (pings: Pings, drifts: [Drift; 6]) {
   actual = report_of(input_files(pings, drifts))
-  expect columns(actual.histories, [0, 1, 2, 3, 4, 5, 6, 8]) == visits
-  expect columns(actual.discards, [0, 3, 4, 5]) == discards
+  expect actual == model_report(hear(pings, drifts))
   expect report_of(input_files(pings.reversed(), drifts)) == actual
 }
 
