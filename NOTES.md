@@ -37,5 +37,7 @@
 - Detections at the same instant are ordered by km, then station name, then receiver name.
 - A discard's reason names the kept detection before it if that's out of reach, or else the one after.
 - `speed_m_s` is blank for a first visit, and for a move to another km that took no time.
+- A visit is marked `outside_clock_checks` if any of its times is an estimate, or the time that the
+  fish left the last visit is, since its speed is measured from then.
 - A cell that a spreadsheet would run as a formula is written with a `'` before it.
 - A run replaces the folder's last results. If it's cut short, histories.csv may be missing.

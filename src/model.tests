@@ -1,5 +1,5 @@
 // Compares whole reports with a slow model of the README's rules, which calls none of the program's
-// own logic. The model knows the true times, while the program is given drifting clocks.
+// own logic.
 import time
 import ./detections { Limits }
 import ./report { Report }
@@ -27,7 +27,7 @@ data Ping { tag: Tag, tick: Tick, receiver: Receiver }
 type Pings = List<Ping> where it.size <= 10
 
 // A row of a log, with its true time. Times are in milliseconds since the start of the season.
-data Heard { tag: Tag, receiver: Receiver, shown: Int, time: Int }
+data Heard { tag: Tag, receiver: Receiver, shown: Int, time: Int, is_estimate: Bool = false }
 
 fn stamp(ms: Int) -> Text { time.format_ms(Moment.from_ms(1_800_000_000_000 + ms)) }
 
@@ -128,6 +128,11 @@ fn model_choice(track: [Heard]) -> List<Bool> {
   List.filled_by(track.size, i => ((best >> i) & 1) == 1)
 }
 
+fn notes(too_fast: Bool, depends_on: [Heard]) -> Text {
+  is_estimate = depends_on.any(row => row.is_estimate)
+  "{if too_fast { "too_fast" } else { "" }} {if is_estimate { "outside_clock_checks" } else { "" }}".trim()
+}
+
 fn model_visits(kept: [Heard]) -> List<Text> {
   var visits = List<Text>(), first = 0
   for i, row in kept {
@@ -135,7 +140,11 @@ fn model_visits(kept: [Heard]) -> List<Text> {
     place = "{row.receiver.station},{row.receiver.km}"
     stay = "{stamp(kept[first].time)},{stamp(row.time)},{i + 1 - first}"
     move = if first > 0 { speed(kept[first - 1], kept[first]) } else { "" }
-    note = if first > 0 and is_too_fast(kept[first - 1], kept[first]) { "too_fast" } else { "" }
+    note = notes(
+      first > 0 and is_too_fast(kept[first - 1], kept[first]),
+      kept[max(first - 1, 0)..i + 1],  // The speed depends on when the last visit ended.
+    )
+
     visits.push("{row.tag.name},{visits.size + 1},{place},{stay},{move},{note}\n")
     first = i + 1
   }
@@ -158,7 +167,7 @@ fn model_discard(row: Heard, kept: [Heard], earlier: Int) -> Text {
 
   place = "{row.receiver.station},{row.receiver.km}"
   "{row.tag.name},{place},{stamp(row.time)},{row.receiver.name},{stamp(row.shown)},"
-    + "isolated: {reason},\n"
+    + "isolated: {reason},{notes(false, [row, conflict])}\n"
 }
 
 fn model_report(log: [Heard]) -> Report {
@@ -186,20 +195,84 @@ fn model_report(log: [Heard]) -> Report {
   }
 
   too_fast = visits.count(visit => visit.contains("too_fast"))
+  estimates = visits.count(visit => visit.contains("outside_clock_checks"))
   Report {
     histories: "tag,visit,station,km,arrived,departed,detections,speed_m_s,notes\n"
       + visits.join(""),
     discards: "tag,station,km,time,receiver,receiver_time,reason,notes\n" + discards.join(""),
     summary: "Fish: {fish}\n"
       + "Detections: {kept_count} kept, {discards.size} discarded, {repeats} repeated\n"
-      + "Visits: {visits.size}, with {too_fast} marked too_fast and 0 marked outside_clock_checks\n",
+      + "Visits: {visits.size}, with {too_fast} marked too_fast and {estimates} marked outside_clock_checks\n",
   }
 }
 
+// The model knows the true times, while the program is given drifting clocks.
 test "the report matches the model, however the clocks drift" (pings: Pings, drifts: [Drift; 6]) {
   actual = report_of(input_files(pings, drifts))
   expect actual == model_report(hear(pings, drifts))
   expect report_of(input_files(pings.reversed(), drifts)) == actual
+}
+
+// At this tick by the receiver's clock, the true time was `error` milliseconds later. A drift
+// between two of these is seldom a whole number of milliseconds, and is sometimes exactly a half.
+data Check { tick: Tick, error: i16 }
+type Checks = List<Check> where 1 <= it.size <= 4
+
+// A ping that's `delay` milliseconds after its tick by the receiver's clock.
+data LoosePing { ping: Ping, delay: i8 }
+type LoosePings = List<LoosePing> where it.size <= 8
+
+// Returns the checks in order, with just the first one for each tick.
+fn distinct(checks: [Check]) -> List<Check> {
+  var sorted = checks.sorted_by(check => check.tick)
+  sorted.dedup_by(check => check.tick)
+  sorted
+}
+
+fn model_correct(loose: LoosePing, checks: [Check]) -> Heard {
+  shown = loose.ping.tick * tick_ms + loose.delay
+  before = checks.filter(check => check.tick * tick_ms <= shown)
+  after = checks.filter(check => check.tick * tick_ms >= shown)
+  is_estimate = before.is_empty() or after.is_empty()
+  from = if is_estimate { checks[0] } else { before[before.size - 1] }
+  to = if is_estimate { checks[checks.size - 1] } else { after[0] }
+  drift = if from == to {
+    0.0
+  } else {
+    F64((Int(to.error) - from.error) * (shown - from.tick * tick_ms))
+      / F64((to.tick - from.tick) * tick_ms)
+  }
+
+  rounded = (drift + 0.5).floor().to_int() else panic("the drift is small")
+  Heard {
+    tag: loose.ping.tag,
+    receiver: loose.ping.receiver,
+    shown,
+    time: shown + from.error + rounded,
+    is_estimate,
+  }
+}
+
+test "the report matches the model, wherever the checks fall and however the logs overlap" (
+  pings: LoosePings,
+  checks: [Checks; 6],
+  cut: u8,
+  overlap: u8,
+) {
+  var clocks = "receiver,receiver_time,true_time\n"
+  for receiver in Receiver.all {
+    for check in distinct(checks[Int(receiver)]).reversed() {
+      shown = check.tick * tick_ms
+      clocks.add("{receiver.name},{stamp(shown)},{stamp(shown + check.error)}\n")
+    }
+  }
+
+  heard = pings.map(loose => model_correct(loose, distinct(checks[Int(loose.ping.receiver)])))
+  at = Int(cut) % (heard.size + 1)
+  (first, second) = (heard.first_items(at + Int(overlap) % 3), heard[at..])
+  expected = model_report(first + second)
+  expect report_of([stations_file(), clocks, log_file(first), log_file(second)]) == expected
+  expect report_of([stations_file(), clocks, log_file(second), log_file(first)]) == expected
 }
 
 type File = Int where 0 <= it < 3

@@ -41,7 +41,7 @@ pub fn write(season: Season, limits: Limits) -> Report {
       origin = if at > 0 { some(fish.visits[at - 1].departure()) } else { none }
       notes = Notes {
         is_too_fast: origin is some(from) and not limits.can_swim(from, visit.arrival()),
-        is_estimate: visit.detections.any(detection => detection.is_estimate),
+        is_estimate: depends_on_estimate(visit, origin),
       }
 
       histories.write_row(visit_row(season.river, tag, at + 1, visit, origin, notes))
@@ -60,6 +60,12 @@ pub fn write(season: Season, limits: Limits) -> Report {
     discards: discards.take_text(),
     summary: totals.summary(),
   }
+}
+
+// A visit's speed, and whether that's too fast, depend on when the fish left the last one.
+fn depends_on_estimate(visit: Visit, origin: Detection?) -> Bool {
+  visit.detections.any(detection => detection.is_estimate)
+    or (origin is some(from) and from.is_estimate)
 }
 
 // These files get opened in spreadsheets, so a garbled tag mustn't run there as a formula.

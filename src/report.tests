@@ -56,6 +56,12 @@ test "an impossible move that has to stand is marked" {
   expect report.summary.contains("1 marked too_fast")
 }
 
+test "a speed that's measured from an estimated time is marked" {
+  report = report_of([("B", "00:59:00", "a"), ("W", "02:00:00", "a"), ("B", "03:00:00", "a")])
+  expect body(report.histories).map(row => row.ends_with("outside_clock_checks"))
+    == [true, true, false]
+}
+
 test "a discard gives its reason" {
   report = report_of([
     ("L", "00:59:50", "a"),
