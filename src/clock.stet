@@ -20,6 +20,10 @@ pub data Contradiction { first: Check, second: Check }
 // The checks may be in any order, and may be repeated.
 pub fn Clock.new(take checks: List<Check>) -> Clock {
   require checks.size > 0
+
+  // Checks are only refused if no clock that runs forward could give them.
+  claim succeeds
+    == every a in old checks, b in old checks { (a.shown < b.shown) == (a.actual < b.actual) }
   claim if succeeds {
     every check in old checks { result.checks.has(check) }
   }
@@ -43,6 +47,9 @@ pub fn Clock.new(take checks: List<Check>) -> Clock {
 
 // Whether this time is within the checks. If it isn't, its correction is only an estimate.
 pub fn Clock.covers(self, shown: Time) -> Bool {
+  claim result
+    == (@checks.any(check => check.shown <= shown) and @checks.any(check => shown <= check.shown))
+
   @checks[0].shown <= shown <= @checks[@checks.size - 1].shown
 }
 
@@ -67,6 +74,15 @@ pub fn Clock.correct(self, shown: Time) -> Time? {
 
   claim every check in @checks {
     if shown == check.shown { result == check.actual }
+  }
+
+  // Outside the checks, a clock keeps its average rate, or the offset of its only check.
+  claim if result is some(actual) and not @covers(shown) {
+    if @checks.size == 1 {
+      actual - shown == @checks[0].actual - @checks[0].shown
+    } else {
+      is_steady(@checks[0], @checks[@checks.size - 1], shown, actual)
+    }
   }
 
   first = @checks[0]
@@ -114,6 +130,42 @@ pub proof fn keeps_order(clock: Clock, earlier: Time, later: Time) {
   }
 }
 
+// What a clock that drifts steadily between the checks shows at a true time, less `shown`, scaled
+// by the time between them. So it's positive once the clock has passed `shown`, and negative
+// before.
+pub spec fn lead(from: Check, to: Check, actual: Int, shown: Int) -> Int {
+  (from.shown - shown) * (to.actual - from.actual)
+    + (actual - from.actual) * (to.shown - from.shown)
+}
+
+// Drift alone never makes a fish seem to turn around. If one receiver had heard it by the true
+// time `moment`, and another didn't until a millisecond after, they're corrected to that order.
+pub proof fn keeps_true_order(
+  first: Clock,
+  i: Int,
+  first_shown: Time,
+  second: Clock,
+  j: Int,
+  second_shown: Time,
+  moment: Time,
+) {
+  require 0 < i < first.checks.size,
+    first.checks[i - 1].shown <= first_shown <= first.checks[i].shown
+  require 0 < j < second.checks.size,
+    second.checks[j - 1].shown <= second_shown <= second.checks[j].shown
+  require lead(first.checks[i - 1], first.checks[i], moment, first_shown) >= 0
+  require lead(second.checks[j - 1], second.checks[j], moment + 1, second_shown) <= 0
+  claim first.correct(first_shown) is some(a) and second.correct(second_shown) is some(b) and a < b
+
+  if first.correct(first_shown) is some(a) {
+    stays_beside_moment(first.checks[i - 1], first.checks[i], first_shown, a, moment)
+  }
+
+  if second.correct(second_shown) is some(b) {
+    stays_beside_moment(second.checks[j - 1], second.checks[j], second_shown, b, moment + 1)
+  }
+}
+
 // The positions of the two checks that decide a time's correction.
 spec fn line_of(checks: [Check], shown: Int) -> (Int, Int) {
   if checks.size > 1 and checks[0].shown <= shown <= checks[checks.size - 1].shown {
@@ -136,4 +188,10 @@ proof fn stays_beside_checks(from: Check, to: Check, shown: Int, actual: Int) {
   claim if shown >= from.shown { actual >= from.actual }
   claim if shown <= to.shown { actual <= to.actual }
   claim if shown >= to.shown { actual >= to.actual }
+}
+
+proof fn stays_beside_moment(from: Check, to: Check, shown: Int, actual: Int, moment: Int) {
+  require from.is_before(to), is_steady(from, to, shown, actual)
+  claim if lead(from, to, moment, shown) >= 0 { actual <= moment }
+  claim if lead(from, to, moment, shown) <= 0 { actual >= moment }
 }
