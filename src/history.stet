@@ -41,6 +41,11 @@ fn from_track(track: [Detection], limits: Limits) -> History {
     result.kept().has(discard.conflict) and not limits.can_swim(discard.detection, discard.conflict)
   }
 
+  // Only a detection that would have been a visit all by itself is discarded.
+  claim every discard in result.discards {
+    any visit in visits.split(track, limits) { visit.detections == [discard.detection] }
+  }
+
   verdicts = screening.judge(track, limits)
   var kept = List<Detection>(), discards = List<Discard>()
   for at, detection in track {
@@ -56,6 +61,12 @@ fn from_track(track: [Detection], limits: Limits) -> History {
     invariant every discard in discards {
       not limits.can_swim(discard.detection, discard.conflict)
         and any i in 0..track.size { verdicts[i] is :kept and track[i] == discard.conflict }
+    }
+
+    invariant every discard in discards {
+      any i in 0..track.size {
+        track[i] == discard.detection and visits.stands_alone(track, i, limits)
+      }
     }
 
     match verdicts[at] {

@@ -6,6 +6,7 @@
 // A track is one fish's detections in order of time. A route lists the positions that it keeps,
 // between the two stops `start` and `track.size`, which stand for before and after the track.
 import ./detections { Detection, Limits, distance, interval }
+import ./visits
 
 part proofs/route
 
@@ -14,6 +15,7 @@ pub const start = -1
 // A detection is isolated if it would make a visit all by itself.
 pub fn is_isolated(track: [Detection], at: Int, limits: Limits) -> Bool {
   require 0 <= at < track.size
+  claim result == visits.stands_alone(track, at, limits)
 
   joins_previous = at > 0 and limits.is_same_visit(track[at - 1], track[at])
   joins_next = at + 1 < track.size and limits.is_same_visit(track[at], track[at + 1])
@@ -23,6 +25,13 @@ pub fn is_isolated(track: [Detection], at: Int, limits: Limits) -> Bool {
 // Only isolated detections can be discarded, so a move between two others has to stand.
 pub fn is_allowed(track: [Detection], from: Int, to: Int, limits: Limits) -> Bool {
   require start <= from < to <= track.size
+
+  // All that's ruled out is an impossible move between two detections, of which one stands alone.
+  claim (not result)
+    == (0 <= from
+      and to < track.size
+      and not limits.can_swim(track[from], track[to])
+      and any end in [from, to] { visits.stands_alone(track, end, limits) })
 
   from == start
     or to == track.size

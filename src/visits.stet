@@ -12,6 +12,16 @@ pub spec fn is_unbroken(visit: Visit, limits: Limits) -> Bool {
   }
 }
 
+// Whether the detections on both sides of this one are at other stations, or further off in time
+// than the gap. `split` shows that these are just the detections that make a visit alone.
+pub spec fn stands_alone(track: [Detection], at: Int, limits: Limits) -> Bool {
+  0 <= at < track.size and every other in [at - 1, at + 1] {
+    not (0 <= other < track.size)
+      or track[other].station != track[at].station
+      or (track[other].time - track[at].time).abs() > limits.visit_gap
+  }
+}
+
 // A visit ends when the fish is heard at another station, or after a silence longer than the gap.
 pub fn split(track: [Detection], limits: Limits) -> List<Visit> {
   claim result.flat_map(visit => visit.detections) == track
@@ -20,8 +30,38 @@ pub fn split(track: [Detection], limits: Limits) -> List<Visit> {
     not limits.is_same_visit(result[i - 1].departure(), result[i].arrival())
   }
 
+  claim every at in 0..track.size {
+    if stands_alone(track, at, limits) {
+      any visit in result { visit.detections == [track[at]] }
+    }
+  }
+
+  claim every visit in result {
+    if visit.detections.size == 1 {
+      any at in 0..track.size {
+        track[at] == visit.arrival() and stands_alone(track, at, limits)
+      }
+    }
+  }
+
   var visits = List<Visit>(), start = 0
   for at in 0..track.size {
+    invariant 0 <= start <= at and (at < track.size or start == at)
+    invariant if 0 < start < track.size { not limits.is_same_visit(track[start - 1], track[start]) }
+    invariant every i in 0..start {
+      if stands_alone(track, i, limits) {
+        any visit in visits { visit.detections == [track[i]] }
+      }
+    }
+
+    invariant every visit in visits {
+      if visit.detections.size == 1 {
+        any i in 0..track.size {
+          track[i] == visit.arrival() and stands_alone(track, i, limits)
+        }
+      }
+    }
+
     invariant visits.flat_map(visit => visit.detections) == track[..start]
     invariant every i in start + 1..min(at + 1, track.size) {
       limits.is_same_visit(track[i - 1], track[i])
