@@ -1,6 +1,7 @@
 // Decides which of a fish's detections to discard, and why.
 import ./detections { Detection, Limits }
 import ./route { is_isolated, start }
+import ./visits { stands_alone }
 
 part proofs/screening
 
@@ -14,6 +15,12 @@ pub fn judge(track: [Detection], limits: Limits) -> List<Verdict> {
   // As few as possible are discarded.
   claim every at in 0..track.size {
     (result[at] is :kept) == route.longest(track, limits).has(at)
+  }
+
+  claim every is_dropped: [Bool] {
+    if is_remedy(track, is_dropped, limits) {
+      result.count(verdict => verdict is not :kept) <= is_dropped.count_of(true)
+    }
   }
 
   // Only an isolated detection is discarded, and its reason is true.
@@ -82,7 +89,33 @@ pub fn judge(track: [Detection], limits: Limits) -> List<Verdict> {
     only_strays_are_skipped(track, is_false, stops, limits)
   }
 
+  prove every is_dropped: [Bool] {
+    if is_remedy(track, is_dropped, limits) {
+      verdicts.count(verdict => verdict is not :kept) <= is_dropped.count_of(true)
+    }
+  } by {
+    remedy_is_route(track, is_dropped, track.size, limits)
+    stops_rise(track, good_stops(is_dropped, track.size), track.size, limits)
+    good_count_is_count(is_dropped, track.size)
+    stops_are_counted(track, stops, verdicts, stops.size - 1, limits)
+  }
+
   verdicts
+}
+
+// Whether it would keep the rules to drop just these detections: each is isolated, and no
+// impossible move is left with an isolated detection at either end.
+pub spec fn is_remedy(track: [Detection], is_dropped: [Bool], limits: Limits) -> Bool {
+  is_dropped.size == track.size
+    and (every at in 0..track.size { not is_dropped[at] or stands_alone(track, at, limits) })
+    and every from in 0..track.size, to in from + 1..track.size {
+      if not is_dropped[from]
+          and not is_dropped[to]
+          and every at in from + 1..to { is_dropped[at] } {
+        limits.can_swim(track[from], track[to])
+          or not (stands_alone(track, from, limits) or stands_alone(track, to, limits))
+      }
+    }
 }
 
 // Whether both detections are kept, and none between them is.

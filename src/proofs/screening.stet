@@ -149,3 +149,59 @@ proof fn only_strays_are_skipped(
   stops_rise(track, good, track.size, limits)
   detour_falls_behind(track, is_false, stops, stops.size - 1, limits)
 }
+
+// The last position up to `end` that isn't dropped.
+spec fn last_good(is_dropped: [Bool], end: Int) -> Int {
+  claim if end >= start { start <= result <= end }
+  claim not is_stray(is_dropped, result)
+  claim every at in result + 1..end + 1 { is_stray(is_dropped, at) }
+
+  if end < 0 {
+    start
+  } else if is_stray(is_dropped, end) {
+    last_good(is_dropped, end - 1)
+  } else {
+    end
+  }
+}
+
+proof fn remedy_is_route(track: [Detection], is_dropped: [Bool], end: Int, limits: Limits) {
+  require is_remedy(track, is_dropped, limits), start <= end <= track.size
+  claim route.is_route_to(track, good_stops(is_dropped, end), last_good(is_dropped, end), limits)
+  decreases end + 1
+
+  if end > start {
+    remedy_is_route(track, is_dropped, end - 1, limits)
+    if not is_stray(is_dropped, end) {
+      prove route.is_leg(track, last_good(is_dropped, end - 1), end, limits)
+    }
+  }
+}
+
+proof fn good_count_is_count(is_dropped: [Bool], size: Int) {
+  require 0 <= size <= is_dropped.size
+  claim good_count(is_dropped, size - 1) == size - is_dropped[..size].count_of(true)
+
+  if size > 0 { good_count_is_count(is_dropped, size - 1) }
+}
+
+// Before a route's stop number `i`, all but `i - 1` of the detections were skipped.
+proof fn stops_are_counted(
+  track: [Detection],
+  stops: [Int],
+  verdicts: [Verdict],
+  i: Int,
+  limits: Limits,
+) {
+  require route.is_route_to(track, stops, track.size, limits), verdicts.size == track.size
+  require every at in 0..track.size { (verdicts[at] is :kept) == stops.has(at) }
+  require 0 < i < stops.size
+  claim 0 <= stops[i] <= track.size
+    and verdicts[..stops[i]].count(verdict => verdict is not :kept) == stops[i] - (i - 1)
+
+  stops_rise(track, stops, track.size, limits)
+  if i > 1 { stops_are_counted(track, stops, verdicts, i - 1, limits) }
+  prove every at in stops[i - 1] + 1..stops[i] { verdicts[at] is not :kept }
+  prove verdicts[stops[i - 1] + 1..stops[i]].count(verdict => verdict is not :kept)
+    == stops[i] - stops[i - 1] - 1
+}
