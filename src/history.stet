@@ -1,6 +1,7 @@
 // Builds one fish's history from all that was heard of it.
 import ./detections { Detection, Limits }
 import ./screening { Verdict }
+import ./survival
 import ./visits { Visit }
 
 // The fish couldn't have swum between `detection` and `conflict`, which was kept.
@@ -46,6 +47,22 @@ fn from_track(track: [Detection], limits: Limits) -> History {
     any visit in visits.split(track, limits) { visit.detections == [discard.detection] }
   }
 
+  // Wherever false detections fall, they're discarded and the good ones survive, if it's clear
+  // which is which.
+  claim every is_false: [Bool] {
+    if survival.is_clear_cut(track, is_false, limits) {
+      every at in 0..track.size {
+        if is_false[at] {
+          any discard in result.discards { discard.detection == track[at] }
+        } else {
+          result.kept().has(track[at])
+        }
+      }
+    }
+  } by {
+    survival.good_detections_survive(track, is_false, limits)
+  }
+
   verdicts = screening.judge(track, limits)
   var kept = List<Detection>(), discards = List<Discard>()
   for at, detection in track {
@@ -55,7 +72,11 @@ fn from_track(track: [Detection], limits: Limits) -> History {
     }
 
     invariant every i in 0..at {
-      if verdicts[i] is :kept { kept.has(track[i]) }
+      if verdicts[i] is :kept {
+        kept.has(track[i])
+      } else {
+        any discard in discards { discard.detection == track[i] }
+      }
     }
 
     invariant every discard in discards {

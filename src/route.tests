@@ -30,6 +30,16 @@ test "false detections may come together, or repeat between good ones" {
   expect kept([(0, 0), (50, 10), (0, 20), (50, 30), (0, 40)]) == [0, 2, 4]
 }
 
+test "two false detections that agree with each other lose to three good ones" {
+  expect kept([(50, 0), (50, 200), (0, 400), (1, 1400), (2, 2400)]) == [2, 3, 4]
+  expect kept([(0, 0), (50, 200), (50, 400), (1, 1000), (2, 2000)]) == [0, 3, 4]
+  expect kept([(0, 0), (1, 1000), (2, 2000), (50, 2200), (50, 2400)]) == [0, 1, 2]
+}
+
+test "two false detections that agree with each other can't be told from two good ones" {
+  expect kept([(0, 0), (50, 200), (50, 400), (1, 1000)]) == [1, 2]
+}
+
 test "a false detection that only clashes on one side loses to the steadier journey" {
   expect kept([(0, 0), (50, 10), (1, 100_000)]) == [0, 2]
   expect kept([(1, 0), (50, 99_990), (0, 100_000)]) == [0, 2]
