@@ -4,6 +4,8 @@ import ./screening { Verdict }
 import ./survival
 import ./visits { Visit }
 
+part proofs/history
+
 // The fish couldn't have swum between `detection` and `conflict`, which was kept.
 pub data Discard { detection: Detection, conflict: Detection }
 
@@ -47,6 +49,9 @@ fn from_track(track: [Detection], limits: Limits) -> History {
     any visit in visits.split(track, limits) { visit.detections == [discard.detection] }
   }
 
+  // A fish is never shown making an impossible move to or from a visit of one detection.
+  claim visits.leaps_are_confirmed(result.visits, limits)
+
   // Wherever false detections fall, they're discarded and the good ones survive, if it's clear
   // which is which.
   claim every is_false: [Bool] {
@@ -65,7 +70,9 @@ fn from_track(track: [Detection], limits: Limits) -> History {
 
   verdicts = screening.judge(track, limits)
   var kept = List<Detection>(), discards = List<Discard>()
+  spec var origins = List<Int>()
   for at, detection in track {
+    invariant are_origins(origins, kept, track, verdicts, at)
     invariant every other: Detection {
       kept.count_of(other) + discards.count(discard => discard.detection == other)
         == track[..at].count_of(other)
@@ -91,8 +98,25 @@ fn from_track(track: [Detection], limits: Limits) -> History {
     }
 
     match verdicts[at] {
-      :kept => kept.push(detection)
+      :kept => {
+        kept.push(detection)
+        spec origins = origins + [at]
+      }
       :discarded(conflict) => discards.push(Discard { detection, conflict: track[conflict] })
+    }
+  }
+
+  prove visits.has_no_lone_leap(kept, limits) by {
+    prove every i in 0..kept.size {
+      if not visits.stands_alone(track, origins[i], limits) {
+        not visits.stands_alone(kept, i, limits)
+      }
+    } by {
+      company_is_kept(origins, kept, track, verdicts, i, limits)
+    }
+
+    prove every i in 1..kept.size {
+      screening.are_consecutive(verdicts, origins[i - 1], origins[i])
     }
   }
 

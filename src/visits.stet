@@ -22,6 +22,22 @@ pub spec fn stands_alone(track: [Detection], at: Int, limits: Limits) -> Bool {
   }
 }
 
+// Whether each impossible move in the track is between two detections that don't stand alone.
+pub spec fn has_no_lone_leap(track: [Detection], limits: Limits) -> Bool {
+  every at in 1..track.size {
+    limits.can_swim(track[at - 1], track[at])
+      or not (stands_alone(track, at - 1, limits) or stands_alone(track, at, limits))
+  }
+}
+
+// Whether each impossible move from one visit to the next is between two longer visits.
+pub spec fn leaps_are_confirmed(visits: [Visit], limits: Limits) -> Bool {
+  every i in 1..visits.size {
+    limits.can_swim(visits[i - 1].departure(), visits[i].arrival())
+      or (visits[i - 1].detections.size > 1 and visits[i].detections.size > 1)
+  }
+}
+
 // A visit ends when the fish is heard at another station, or after a silence longer than the gap.
 pub fn split(track: [Detection], limits: Limits) -> List<Visit> {
   claim result.flat_map(visit => visit.detections) == track
@@ -44,8 +60,19 @@ pub fn split(track: [Detection], limits: Limits) -> List<Visit> {
     }
   }
 
+  claim if has_no_lone_leap(track, limits) { leaps_are_confirmed(result, limits) }
+
   var visits = List<Visit>(), start = 0
   for at in 0..track.size {
+    invariant if has_no_lone_leap(track, limits) { leaps_are_confirmed(visits, limits) }
+    invariant if visits.last() is some(last) {
+      start > 0
+        and last.departure() == track[start - 1]
+        and (last.detections.size > 1
+          or start == track.size
+          or stands_alone(track, start - 1, limits))
+    }
+
     invariant 0 <= start <= at and (at < track.size or start == at)
     invariant if 0 < start < track.size { not limits.is_same_visit(track[start - 1], track[start]) }
     invariant every i in 0..start {
