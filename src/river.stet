@@ -1,7 +1,7 @@
 // The stations along the river, their receivers and those receivers' clocks.
 import ./clock { Check, Clock }
 import ./detections { Detection, Meters }
-import ./rows { Problem, Row }
+import ./rows { Cursor, Problem }
 import ./times { Time }
 
 pub data Station { name: Text, place: Meters }
@@ -16,7 +16,8 @@ pub type River {
 // Reads the stations file, which has a row for each receiver.
 pub fn read_stations(text: Str) -> River {
   var places = Map<Text, Meters>(), moorings = Map<Text, Text>()
-  rows.each_row(text, ["station", "km", "receiver"], row => {
+  var row = Cursor(text, ["station", "km", "receiver"])
+  while row.next() {
     (station, km, receiver) = (row.text(0), row.text(1), row.text(2))
     place = parse_kilometers(km)
       else fail row.problem("km should be a number from -1000000 to 1000000, but is \"{km}\"")
@@ -28,7 +29,7 @@ pub fn read_stations(text: Str) -> River {
     if moorings.get_or_insert(receiver, station) != station {
       fail row.problem("receiver {receiver} is already at a different station")
     }
-  })
+  }
 
   // Stations and receivers are numbered in order of name. The numbers break ties between
   // detections, which mustn't depend on the order of the rows.
@@ -53,9 +54,10 @@ fn parse_kilometers(text: Str) -> Meters? {
 // Reads the clock checks. A receiver may have none, as long as it heard nothing.
 pub fn River.read_clocks(edit self, text: Str) {
   var checks = List.filled(@receivers.size, List<Check>())
-  rows.each_row(text, ["receiver", "receiver_time", "true_time"], row => {
+  var row = Cursor(text, ["receiver", "receiver_time", "true_time"])
+  while row.next() {
     checks[@find_receiver(row, row.text(0))].push(Check { shown: row.time(1), actual: row.time(2) })
-  })
+  }
 
   for at, edit receiver in @receivers {
     if checks[at].is_empty() { continue }
@@ -71,13 +73,13 @@ fn describe(check: Check) -> Text {
   "{times.format(check.shown)} at {times.format(check.actual)}"
 }
 
-fn River.find_receiver(self, row: Row, name: Str) -> Size {
+fn River.find_receiver(self, row: Cursor, name: Str) -> Size {
   @receivers_by_name.get(name) else fail row.problem("receiver {name} isn't in the stations file")
 }
 
 // Places a row of a log on the river and in true time. This is the only source of detections, so
 // nothing is ever judged by an uncorrected clock.
-pub fn River.locate(self, row: Row, receiver_name: Str, shown: Time) -> Detection {
+pub fn River.locate(self, row: Cursor, receiver_name: Str, shown: Time) -> Detection {
   receiver = @find_receiver(row, receiver_name)
   station = @receivers[receiver].station
   its_clock =

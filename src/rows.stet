@@ -5,21 +5,97 @@ import ./times { Time }
 // A mistake in an input file. `line` is none if it isn't on any one line.
 pub data Problem { line: Int?, message: Text }
 
-// The cells of one row, for the columns that were asked for and in that order.
-pub type Row { pub readonly line: Int, cells: [Text], columns: [Str], positions: [Int] }
+// A file's rows as the CSV library defines them, with the headings first.
+spec fn table(text: Str) -> List<List<List<u8>>> { csv.table_of(csv.without_bom(text, true), ',') }
+
+// The number of rows below the headings.
+pub spec fn count(text: Str) -> Int { max(table(text).size - 1, 0) }
+
+spec fn position(text: Str, column: Str) -> Int {
+  headings = table(text).first() else return -1
+  headings.find_where(heading => heading.trim().map(c => c.lower_ascii()) == column) else -1
+}
+
+// What a row has under this heading, without the spaces around it. The rows count from 0.
+pub spec fn cell(text: Str, at: Int, column: Str) -> [u8] {
+  cells = table(text).get(at + 1) else return []
+  value = cells.get(position(text, column)) else return []
+  value.trim()
+}
+
+pub spec fn time_in(text: Str, at: Int, column: Str) -> Time? {
+  times.parse(try cell(text, at, column).utf8())
+}
+
+// Steps through a file's rows. Its methods number the columns in the order that they were asked
+// for.
+pub type Cursor {
+  pub readonly source: Str,
+  pub readonly columns: [Str],
+  pub readonly done: Size,  // How many rows have been read, counting the current one.
+  reader: csv.Reader,
+  positions: List<Int>,
+}
+  claim @positions.size == @columns.size and every i in 0..@columns.size {
+    0 <= @positions[i] < @reader.names.size and @positions[i] == position(@source, @columns[i])
+  }
+
+  claim @reader.has_failed() or is_after(@reader, @source, @done)
+
+// Whether the reader has just the file's rows after the first `done` left to read.
+spec fn is_after(reader: csv.Reader, text: Str, done: Int) -> Bool {
+  reader.has_usable_header()
+    and not reader.is_exact()
+    and reader.separator_byte() == ','
+    and 0 <= done < table(text).size
+    and csv.table_of(reader.remaining(), ',') == table(text)[done + 1..]
+}
+
+// Whether the cursor holds the cells of the last row that it counted.
+pub spec fn Cursor.is_on_row(self) -> Bool {
+  @done > 0 and @reader.row.size == @reader.names.size and every i in 0..@columns.size {
+    @reader.row[@positions[i]].bytes.trim() == cell(@source, @done - 1, @columns[i])
+  }
+}
 
 // Finds the columns by their headings, in any order and any case, and ignores the other columns.
-pub fn each_row(text: Str, columns: [Str], handle: fn(Row) fails Problem) fails Problem {
-  {
-    var reader = csv.named_reader(text, ',')
-    headings = reader.names.map(name => name.trim().lower_ascii())
-    positions = columns.map(column => position_of(column, headings))
-    while reader.next() {
-      handle(Row { line: reader.line, cells: reader.row, columns, positions })
-    }
-  } catch csv.ParseError(e) {
-    fail Problem { line: e.line, message: "{e.kind.message()}" }
+pub fn Cursor.new(source: Str, columns: [Str]) -> Cursor fails Problem {
+  require columns.size > 0
+  claim if succeeds {
+    result.source == source and result.columns == columns and result.done == 0
   }
+
+  reader = csv.named_reader(source, ',') catch e { fail problem_of(e) }
+  proof csv.table_splits_at_first_record(reader.names, csv.without_bom(source, true), ',')
+  headings = reader.names.map(name => name.trim().lower_ascii())
+  var positions = List<Int>()
+  for at, column in columns {
+    invariant positions.size == at and every i in 0..at {
+      0 <= positions[i] < reader.names.size and positions[i] == position(source, columns[i])
+    }
+
+    positions.push(position_of(column, headings))
+  }
+
+  Cursor { source, columns, done: 0, reader, positions }
+}
+
+// Moves to the next row, or returns false if there's none.
+pub fn Cursor.next(edit self) -> Bool fails Problem {
+  claim @source == old @source and @columns == old @columns
+  claim if succeeds and result {
+    @done == old @done + 1 and @done <= count(@source) and @is_on_row()
+  }
+
+  claim if succeeds and not result { @done == old @done and @done == count(@source) }
+
+  has_row = @reader.next() catch e { fail problem_of(e) }
+  if has_row { @done += 1 }
+  has_row
+}
+
+fn problem_of(e: csv.ParseError) -> Problem {
+  Problem { line: e.line, message: "{e.kind.message()}" }
 }
 
 fn position_of(column: Str, headings: [Text]) -> Int {
@@ -31,16 +107,27 @@ fn position_of(column: Str, headings: [Text]) -> Int {
     else fail Problem { line: none, message: "there's no column called {column}" }
 }
 
-pub fn Row.problem(self, take message: Text) -> Problem { Problem { line: @line, message } }
-
-pub fn Row.text(self, column: Int) -> Str {
-  cell = @cells[@positions[column]].trim()
-  if cell.is_empty() { fail @problem("{@columns[column]} is blank") }
-  cell
+pub fn Cursor.problem(self, take message: Text) -> Problem {
+  Problem { line: @reader.line, message }
 }
 
-pub fn Row.time(self, column: Int) -> Time {
-  cell = @text(column)
-  times.parse(cell)
-    else fail @problem("{@columns[column]} should be like 2026-05-01 06:30:00, but is \"{cell}\"")
+pub fn Cursor.text(self, column: Int) -> Str {
+  require 0 <= column < @columns.size
+  claim if @is_on_row() {
+    value = cell(@source, @done - 1, @columns[column])
+    if value == "" { fails } else { succeeds and result == value }
+  }
+
+  value = @reader.row[@positions[column]].trim()
+  if value.is_empty() { fail @problem("{@columns[column]} is blank") }
+  value
+}
+
+pub fn Cursor.time(self, column: Int) -> Time {
+  require 0 <= column < @columns.size
+  claim if @is_on_row() and succeeds { time_in(@source, @done - 1, @columns[column]) == result }
+
+  value = @text(column)
+  times.parse(value)
+    else fail @problem("{@columns[column]} should be like 2026-05-01 06:30:00, but is \"{value}\"")
 }

@@ -1,6 +1,7 @@
 fn read(text: Str) -> List<(Text, Int)> {
   var found = List<(Text, Int)>()
-  each_row(text, ["tag", "time"], row => found.push((row.text(0), row.time(1))))
+  var row = Cursor(text, ["tag", "time"])
+  while row.next() { found.push((row.text(0), row.time(1))) }
   found
 }
 

@@ -9,10 +9,11 @@ pub fn Season.new(take river: River) -> Season { Season { river, by_tag: Map() }
 
 // A log may hold the detections of any receivers, in any order.
 pub fn Season.read_log(edit self, text: Str) {
-  rows.each_row(text, ["receiver", "time", "tag"], row => {
+  var row = rows.Cursor(text, ["receiver", "time", "tag"])
+  while row.next() {
     detection = @river.locate(row, row.text(0), row.time(1))
     @by_tag.get_or_insert(row.text(2), []).push(detection)
-  })
+  }
 }
 
 // Visits the tags in order of name, so that it doesn't matter which was heard first.
