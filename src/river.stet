@@ -1,7 +1,7 @@
 // The stations along the river, their receivers and those receivers' clocks.
 import ./clock { Check, Clock }
 import ./detections { Detection, Meters }
-import ./rows { Cursor, Problem }
+import ./rows { Cursor, Problem, cell, time_in }
 import ./times { Time }
 
 pub data Station { name: Text, place: Meters }
@@ -12,12 +12,55 @@ pub type River {
   pub readonly receivers: List<Receiver>,
   receivers_by_name: Map<Text, Size>,
 }
+  claim every i in 0..@stations.size, j in 0..i { @stations[j].name < @stations[i].name }
+  claim every i, receiver in @receivers {
+    receiver.station < @stations.size and @receivers_by_name.get(receiver.name) == i
+  }
+
+  claim every name, i in @receivers_by_name { i < @receivers.size and @receivers[i].name == name }
+
+// Whether this row of the stations file names the receiver, and gives its station and place.
+pub spec fn River.is_moored_by(self, receiver: Receiver, text: Str, at: Int) -> Bool {
+  station = @stations.get(receiver.station) else return false
+  receiver.name == cell(text, at, "receiver")
+    and station.name == cell(text, at, "station")
+    and place_in(text, at) == station.place
+}
+
+pub spec fn place_in(text: Str, at: Int) -> Meters? {
+  km = try cell(text, at, "km").utf8()
+  if km.size <= Size.max_items() { parse_kilometers(km) } else { none }
+}
+
+// Whether the river has just the receivers that are in the stations file, where it says they are.
+pub spec fn River.has_moorings(self, text: Str) -> Bool {
+  (every at in 0..rows.count(text) {
+    any receiver in @receivers { @is_moored_by(receiver, text, at) }
+  })
+    and every receiver in @receivers {
+      any at in 0..rows.count(text) { @is_moored_by(receiver, text, at) }
+    }
+}
 
 // Reads the stations file, which has a row for each receiver.
 pub fn read_stations(text: Str) -> River {
+  claim if succeeds { result.has_moorings(text) }
+  claim if succeeds {
+    every receiver in result.receivers { receiver.clock is none }
+  }
+
   var places = Map<Text, Meters>(), moorings = Map<Text, Text>()
   var row = Cursor(text, ["station", "km", "receiver"])
   while row.next() {
+    invariant row.source == text and row.columns == ["station", "km", "receiver"]
+    invariant every at in 0..row.done {
+      any receiver, station in moorings { is_row(text, at, receiver, station, places) }
+    }
+
+    invariant every receiver, station in moorings {
+      any at in 0..row.done { is_row(text, at, receiver, station, places) }
+    }
+
     (station, km, receiver) = (row.text(0), row.text(1), row.text(2))
     place = parse_kilometers(km)
       else fail row.problem("km should be a number from -1000000 to 1000000, but is \"{km}\"")
@@ -31,18 +74,65 @@ pub fn read_stations(text: Str) -> River {
     }
   }
 
-  // Stations and receivers are numbered in order of name. The numbers break ties between
-  // detections, which mustn't depend on the order of the rows.
+  prove every _, station in moorings { places.has(station) }
+  numbered(places, moorings)
+}
+
+// Stations and receivers are numbered in order of name. The numbers break ties between detections,
+// which mustn't depend on the order of the rows.
+fn numbered(places: Map<Text, Meters>, moorings: Map<Text, Text>) -> River {
+  proved require every _, station in moorings { places.has(station) }
+  claim every name, _ in moorings {
+    any receiver in result.receivers { receiver.name == name }
+  }
+
+  claim every receiver in result.receivers {
+    station = result.stations[receiver.station]
+    moorings.get(receiver.name) == station.name
+      and places.get(station.name) == station.place
+      and receiver.clock is none
+  }
+
   names = places.keys().sorted()
   stations = names.map(name => Station { name, place: places[name] })
   var receivers = List<Receiver>(), receivers_by_name = Map<Text, Size>()
-  for name in moorings.keys().sorted() {
+  receiver_names = moorings.keys().sorted()
+  for at, name in receiver_names {
+    invariant receivers.size == at and every i, receiver in receivers {
+      receiver.name == receiver_names[i]
+        and receiver.clock is none
+        and receiver.station < names.size
+        and moorings.get(receiver.name) == names[receiver.station]
+        and receivers_by_name.get(receiver.name) == i
+    }
+
+    invariant every other, i in receivers_by_name { i < at and receivers[i].name == other }
+
     station = names.partition_point(other => other < moorings[name])
+    prove moorings.has(name)
+    prove places.has(moorings[name])
+    prove places.keys().has(moorings[name])
+    prove names.has(moorings[name])
+    prove station < names.size and names[station] == moorings[name]
     receivers_by_name[name] = receivers.size
     receivers.push(Receiver { name, station, clock: none })
   }
 
+  prove every name, _ in moorings { receiver_names.has(name) }
   River { stations, receivers, receivers_by_name }
+}
+
+spec fn is_row(
+  text: Str,
+  at: Int,
+  receiver: Text,
+  station: Text,
+  places: Map<Text, Meters>,
+) -> Bool {
+  receiver == cell(text, at, "receiver")
+    and station == cell(text, at, "station")
+    and places.has(station)
+    and place_in(text, at) == places.get(station)
 }
 
 // Rounds to the nearest meter, since distances from a map often have many decimal places.
