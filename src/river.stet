@@ -28,8 +28,7 @@ pub spec fn River.is_moored_by(self, receiver: Receiver, text: Str, at: Int) -> 
 }
 
 pub spec fn place_in(text: Str, at: Int) -> Meters? {
-  km = try cell(text, at, "km").utf8()
-  if km.size <= Size.max_items() { parse_kilometers(km) } else { none }
+  parse_kilometers(try rows.text_in(text, at, "km"))
 }
 
 // Whether the river has just the receivers that are in the stations file, where it says they are.
@@ -141,15 +140,64 @@ fn parse_kilometers(text: Str) -> Meters? {
   Meters.of(try (km * 1000.0).round().to_int())
 }
 
+// Whether this row of the clock checks is this check, of the receiver with this name.
+pub spec fn is_check_in(text: Str, at: Int, name: Str, check: Check) -> Bool {
+  cell(text, at, "receiver") == name
+    and time_in(text, at, "receiver_time") == check.shown
+    and time_in(text, at, "true_time") == check.actual
+}
+
+// Whether the receiver's clock has all of its own checks from the file, and no others.
+pub spec fn Receiver.is_checked_by(self, text: Str) -> Bool {
+  checks = if @clock is some(its_clock) { its_clock.checks } else { [] }
+  are_checks_in(text, rows.count(text), @name, checks)
+}
+
+spec fn are_checks_in(text: Str, end: Int, name: Str, checks: [Check]) -> Bool {
+  (every check in checks {
+    any at in 0..end { is_check_in(text, at, name, check) }
+  })
+    and every at in 0..end {
+      cell(text, at, "receiver") != name
+        or any check in checks { is_check_in(text, at, name, check) }
+    }
+}
+
 // Reads the clock checks. A receiver may have none, as long as it heard nothing.
 pub fn River.read_clocks(edit self, text: Str) {
+  claim @stations == old @stations and @receivers.size == (old @receivers).size
+  claim every i, receiver in old @receivers {
+    @receivers[i].name == receiver.name and @receivers[i].station == receiver.station
+  }
+
+  claim if succeeds {
+    every i, receiver in old @receivers {
+      if receiver.clock is none { @receivers[i].is_checked_by(text) }
+    }
+  }
+
   var checks = List.filled(@receivers.size, List<Check>())
   var row = Cursor(text, ["receiver", "receiver_time", "true_time"])
   while row.next() {
+    invariant row.source == text and row.columns == ["receiver", "receiver_time", "true_time"]
+    invariant checks.size == @receivers.size and every i, receiver in @receivers {
+      are_checks_in(text, row.done, receiver.name, checks[i])
+    }
+
     checks[@find_receiver(row, row.text(0))].push(Check { shown: row.time(1), actual: row.time(2) })
   }
 
   for at, edit receiver in @receivers {
+    invariant @receivers.size == (old @receivers).size and every i, before in old @receivers {
+      @receivers[i].name == before.name
+        and @receivers[i].station == before.station
+        and if i < at {
+          before.clock is not none or @receivers[i].is_checked_by(text)
+        } else {
+          @receivers[i].clock == before.clock
+        }
+    }
+
     if checks[at].is_empty() { continue }
     receiver.clock = Clock(checks[at]) catch clock.Contradiction(e) {
       message = "the clock of receiver {receiver.name} doesn't run forward between two checks: "
@@ -164,6 +212,9 @@ fn describe(check: Check) -> Text {
 }
 
 fn River.find_receiver(self, row: Cursor, name: Str) -> Size {
+  claim if succeeds { result < @receivers.size and @receivers[result].name == name }
+  claim succeeds == any receiver in @receivers { receiver.name == name }
+
   @receivers_by_name.get(name) else fail row.problem("receiver {name} isn't in the stations file")
 }
 

@@ -23,8 +23,14 @@ pub spec fn cell(text: Str, at: Int, column: Str) -> [u8] {
   value.trim()
 }
 
+// The same cell as a string that a parser can be given.
+pub spec fn text_in(text: Str, at: Int, column: Str) -> Str? {
+  value = cell(text, at, column)
+  if value.size <= Size.max_items() { value.utf8() } else { none }
+}
+
 pub spec fn time_in(text: Str, at: Int, column: Str) -> Time? {
-  times.parse(try cell(text, at, column).utf8())
+  times.parse(try text_in(text, at, column))
 }
 
 // Steps through a file's rows. Its methods number the columns in the order that they were asked
