@@ -218,9 +218,26 @@ fn River.find_receiver(self, row: Cursor, name: Str) -> Size {
   @receivers_by_name.get(name) else fail row.problem("receiver {name} isn't in the stations file")
 }
 
+// Whether this is what the named receiver heard when its clock showed `shown`: it's at that
+// receiver's own station, and timed by that receiver's own clock.
+pub spec fn River.is_heard_by(self, name: [u8], shown: Time?, detection: Detection) -> Bool {
+  receiver = @receivers.get(detection.receiver) else return false
+  its_clock = receiver.clock else return false
+  receiver.name == name
+    and detection.station == receiver.station
+    and detection.place == @stations[receiver.station].place
+    and shown == detection.shown
+    and its_clock.correct(detection.shown) == detection.time
+    and detection.is_estimate != its_clock.covers(detection.shown)
+}
+
 // Places a row of a log on the river and in true time. This is the only source of detections, so
 // nothing is ever judged by an uncorrected clock.
 pub fn River.locate(self, row: Cursor, receiver_name: Str, shown: Time) -> Detection {
+  claim every detection: Detection {
+    @is_heard_by(receiver_name, shown, detection) == (succeeds and result == detection)
+  }
+
   receiver = @find_receiver(row, receiver_name)
   station = @receivers[receiver].station
   its_clock =
@@ -231,4 +248,63 @@ pub fn River.locate(self, row: Cursor, receiver_name: Str, shown: Time) -> Detec
 
   is_estimate = not its_clock.covers(shown)
   Detection { time, place: @stations[station].place, station, receiver, shown, is_estimate }
+}
+
+// A detection's place and time, in terms of nothing but the files' rows. It's at the place in its
+// own receiver's row, and is timed by a steady drift between that receiver's checks on either side
+// of it.
+pub proof fn follows_own_rows(
+  river: River,
+  stations: Str,
+  clocks: Str,
+  name: Str,
+  detection: Detection,
+) {
+  require river.has_moorings(stations),
+    every receiver in river.receivers { receiver.is_checked_by(clocks) }
+  require river.is_heard_by(name, detection.shown, detection)
+  claim any at in 0..rows.count(stations) { cell(stations, at, "receiver") == name }
+  claim every at in 0..rows.count(stations) {
+    if cell(stations, at, "receiver") == name {
+      place_in(stations, at) == detection.place
+        and cell(stations, at, "station") == river.stations[detection.station].name
+    }
+  }
+
+  claim every from: Check, to: Check {
+    if are_next_checks(clocks, name, from, to) and from.shown <= detection.shown <= to.shown {
+      clock.is_steady(from, to, detection.shown, detection.time)
+    }
+  }
+
+  if river.receivers[detection.receiver].clock is some(its_clock) {
+    prove every from: Check, to: Check {
+      if are_next_checks(clocks, name, from, to) {
+        any i in 1..its_clock.checks.size {
+          its_clock.checks[i - 1] == from and its_clock.checks[i] == to
+        }
+      }
+    } by {
+      prove its_clock.checks.has(from) and its_clock.checks.has(to)
+      if its_clock.checks.find(from) is some(i) and its_clock.checks.find(to) is some(j) {
+        prove i < j
+        prove is_check_of(clocks, name, its_clock.checks[i + 1])
+        prove j == i + 1
+      }
+    }
+  }
+}
+
+pub spec fn is_check_of(text: Str, name: Str, check: Check) -> Bool {
+  any at in 0..rows.count(text) { is_check_in(text, at, name, check) }
+}
+
+// Whether the file has both checks for this receiver, and none for it in between.
+pub spec fn are_next_checks(text: Str, name: Str, from: Check, to: Check) -> Bool {
+  is_check_of(text, name, from)
+    and is_check_of(text, name, to)
+    and from.shown < to.shown
+    and every other: Check {
+      not (is_check_of(text, name, other) and from.shown < other.shown < to.shown)
+    }
 }

@@ -33,6 +33,12 @@ test "detections are corrected, placed and filed by tag" {
   expect found == [("a", [inside]), ("b", [outside])]
 }
 
+test "rows that are mixed in one log each get their own receiver's clock and place" {
+  season = read(["R3,1970-01-01 00:00:00,a\nR1,1970-01-01 00:00:11,b\nR1,1970-01-01 00:00:00,a"])
+  expect season.by_tag["a"].map(heard => (heard.time, heard.place)) == [(0, 0), (0, 1500)]
+  expect season.by_tag["b"].map(heard => (heard.time, heard.place)) == [(10_000, 1500)]
+}
+
 test "a detection that can't be placed or timed is refused" {
   expect read(["R9,1970-01-01 00:00:00,a"]) fails Problem {
     line: 2,
