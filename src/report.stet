@@ -3,18 +3,17 @@ import csv
 import ./detections { Detection, Limits, distance, interval }
 import ./history { Discard }
 import ./river { River }
-import ./season { Season }
+import ./season { Fish, Season }
 import ./times
 import ./visits { Visit }
 
 pub data Report { histories: Text, discards: Text, summary: Text }
 
 data Totals {
-  fish: Int = 0,
+  fish: Int,
   visits: Int = 0,
   kept: Int = 0,
   discarded: Int = 0,
-  rows_read: Int = 0,
   too_fast: Int = 0,
   estimated: Int = 0,
 }
@@ -30,36 +29,47 @@ const discard_columns: List<Text> = [
   "tag", "station", "km", "time", "receiver", "receiver_time", "reason", "notes",
 ]
 
-pub fn write(season: Season, limits: Limits) -> Report {
+pub fn write(take season: Season, limits: Limits) -> Report {
+  (river, rows_read) = (season.river, season.rows_read())
+  (histories, discards, totals) = tabulate(river, season.into_fish(limits), limits)
+  Report { histories, discards, summary: totals.summary(rows_read) }
+}
+
+// Both files are the same to the byte, whichever log is read first. They don't even depend on which
+// log a row is in, or how often it's repeated.
+pub proof fn reading_order_is_ignored(a: Season, b: Season, limits: Limits) {
+  require season.have_same_rows(a, b)
+  claim if write(a, limits) returns first and write(b, limits) returns second {
+    first.histories == second.histories and first.discards == second.discards
+  }
+
+  season.same_rows_give_same_fish(a, b, limits)
+}
+
+// Returns the histories, the discards and their totals.
+fn tabulate(river: River, all_fish: [Fish], limits: Limits) -> (Text, Text, Totals) {
   var histories = new_table(history_columns), discards = new_table(discard_columns)
-  var totals = Totals {}
-  season.each_fish((tag, heard) => {
-    fish = history.build(heard, limits)
-    totals.fish += 1
-    totals.rows_read += heard.size
-    for at, visit in fish.visits {
-      origin = if at > 0 { some(fish.visits[at - 1].departure()) } else { none }
+  var totals = Totals { fish: all_fish.size }
+  for fish in all_fish {
+    for at, visit in fish.history.visits {
+      origin = if at > 0 { some(fish.history.visits[at - 1].departure()) } else { none }
       notes = Notes {
         is_too_fast: origin is some(from) and not limits.can_swim(from, visit.arrival()),
         is_estimate: depends_on_estimate(visit, origin),
       }
 
-      histories.write_row(visit_row(season.river, tag, at + 1, visit, origin, notes))
+      histories.write_row(visit_row(river, fish.tag, at + 1, visit, origin, notes))
       totals.add_visit(visit, notes)
     }
 
-    for discard in fish.discards {
-      discards.write_row(discard_row(season.river, tag, discard, limits))
+    for discard in fish.history.discards {
+      discards.write_row(discard_row(river, fish.tag, discard, limits))
     }
 
-    totals.discarded += fish.discards.size
-  })
-
-  Report {
-    histories: histories.take_text(),
-    discards: discards.take_text(),
-    summary: totals.summary(),
+    totals.discarded += fish.history.discards.size
   }
+
+  (histories.take_text(), discards.take_text(), totals)
 }
 
 // A visit's speed, and whether that's too fast, depend on when the fish left the last one.
@@ -154,10 +164,10 @@ fn Totals.add_visit(edit self, visit: Visit, notes: Notes) {
   if notes.is_estimate { @estimated += 1 }
 }
 
-fn Totals.summary(self) -> Text {
+fn Totals.summary(self, rows_read: Int) -> Text {
   """
     Fish: {@fish}
-    Detections: {@kept} kept, {@discarded} discarded, {@rows_read - @kept - @discarded} repeated
+    Detections: {@kept} kept, {@discarded} discarded, {rows_read - @kept - @discarded} repeated
     Visits: {@visits}, with {@too_fast} marked too_fast and {@estimated} marked outside_clock_checks
 
     """

@@ -1,5 +1,6 @@
 // Gathers the detections from all of a season's logs, by tag.
-import ./detections { Detection }
+import ./detections { Detection, Limits }
+import ./history { History }
 import ./river { River }
 import ./rows { cell, time_in }
 
@@ -75,7 +76,90 @@ pub fn Season.read_log(edit self, text: Str) {
   (@logs, @is_whole) = (proof_only(@logs + [text]), proof_only(was_whole))
 }
 
-// Visits the tags in order of name, so that it doesn't matter which was heard first.
-pub fn Season.each_fish(self, handle: fn(Str, [Detection])) {
-  for tag in @by_tag.keys().sorted() { handle(tag, @by_tag[tag]) }
+pub fn Season.rows_read(self) -> Int {
+  var total = 0
+  for _, heard in @by_tag { total += heard.size }
+  total
+}
+
+pub data Fish { tag: Text, history: History }
+
+// What was heard of this fish, in the order that it was read.
+pub spec fn Season.heard(self, tag: Text) -> [Detection] { @by_tag.get(tag) else [] }
+
+// Returns every fish in order of tag, so that it doesn't matter which was heard first. Each one's
+// detections are freed as its history is built, so the season is never in memory twice.
+pub fn Season.into_fish(take self, limits: Limits) -> List<Fish> {
+  claim every i in 0..result.size, j in 0..i { result[j].tag < result[i].tag }
+  claim every tag: Text {
+    result.any(fish => fish.tag == tag) == ((old self).heard(tag).size > 0)
+  }
+
+  claim every fish in result {
+    history.build((old self).heard(fish.tag), limits) returns _
+      and fish.history == history.build((old self).heard(fish.tag), limits)
+  }
+
+  spec season = self
+  var by_tag = take @by_tag, fish = List<Fish>()
+  tags = by_tag.keys().sorted()
+  for at, tag in tags {
+    invariant every i in at..tags.size { by_tag.get(tags[i]) == season.heard(tags[i]) }
+    invariant fish.size == at and every i in 0..at {
+      fish[i].tag == tags[i]
+        and history.build(season.heard(tags[i]), limits) returns _
+        and fish[i].history == history.build(season.heard(tags[i]), limits)
+    }
+
+    heard = by_tag.swap_remove(tag) else panic("each tag is listed once")
+    fish.push(Fish { tag, history: history.build(heard, limits) })
+  }
+
+  fish
+}
+
+// Whether every row of these logs is somewhere in the others, perhaps with its time written another
+// way.
+pub spec fn are_rows_within(logs: [Text], others: [Text]) -> Bool {
+  every log in logs, at in 0..rows.count(log) {
+    any other in others, other_at in 0..rows.count(other) {
+      cell(log, at, "receiver") == cell(other, other_at, "receiver")
+        and time_in(log, at, "time") == time_in(other, other_at, "time")
+        and cell(log, at, "tag") == cell(other, other_at, "tag")
+    }
+  }
+}
+
+// Whether two seasons were read from the same rows, in any order, however they were divided among
+// the logs, and however often each was repeated.
+pub spec fn have_same_rows(a: Season, b: Season) -> Bool {
+  a.is_whole
+    and b.is_whole
+    and identical(a.river, b.river)
+    and are_rows_within(a.logs, b.logs)
+    and are_rows_within(b.logs, a.logs)
+}
+
+pub proof fn same_rows_give_same_fish(a: Season, b: Season, limits: Limits) {
+  require have_same_rows(a, b)
+  claim a.into_fish(limits) == b.into_fish(limits)
+
+  prove every tag: Text, detection: Detection {
+    is_filed(a.by_tag, tag, detection) == is_filed(b.by_tag, tag, detection)
+  }
+
+  (first, second) = (a.into_fish(limits), b.into_fish(limits))
+  prove every tag: Text { (a.heard(tag).size > 0) == (b.heard(tag).size > 0) } by {
+    if a.heard(tag).first() is some(detection) { prove is_filed(a.by_tag, tag, detection) }
+    if b.heard(tag).first() is some(detection) { prove is_filed(b.by_tag, tag, detection) }
+  }
+
+  same_members_sorted(first.map(fish => fish.tag), second.map(fish => fish.tag), (x, y) => x < y)
+  prove every i in 0..first.size { first[i] == second[i] } by {
+    tag = first[i].tag
+    prove second[i].tag == tag
+    prove every detection in a.heard(tag) { is_filed(a.by_tag, tag, detection) }
+    prove every detection in b.heard(tag) { is_filed(b.by_tag, tag, detection) }
+    history.reading_order_is_ignored(a.heard(tag), b.heard(tag), limits)
+  }
 }

@@ -1,5 +1,6 @@
 import ./river
 import ./rows { Problem }
+import ./samples
 
 // R1 gains a second in every ten, R2 has never been checked, and R3's checks are absurd.
 fn read(logs: [Str]) -> Season {
@@ -18,8 +19,8 @@ fn read(logs: [Str]) -> Season {
 
 test "detections are corrected, placed and filed by tag" {
   season = read(["R1,1970-01-01 00:00:22,b", "R1,1970-01-01 00:00:05.5,a"])
-  var found = List<(Text, List<Detection>)>()
-  season.each_fish((tag, heard) => found.push((tag, copy heard)))
+  found = season.into_fish(samples.limits)
+    .map(fish => (fish.tag, fish.history.visits.flat_map(visit => visit.detections)))
   inside = Detection {
     time: 5000,
     place: 1500,
