@@ -59,14 +59,39 @@ fn protect_input(file: cli.File, out: cli.File) {
   }
 }
 
+spec fn was_read(file: cli.File, contents: Text) -> Bool {
+  any io.read_text(path, _) returned text { path == file.path() and text == contents }
+}
+
 // Returns the summary. Nothing is saved unless every input is sound.
 fn run(options: Options) -> Text {
+  // The report is written from the stations and the clock checks that were named, and from every
+  // log.
+  claim before report.write(heard, _) {
+    heard.is_whole
+      and heard.logs.size == options.logs.size
+      and (every i, log in options.logs { was_read(log, heard.logs[i]) })
+      and (any io.read_text(path, _) returned text {
+        path == options.stations.path() and heard.river.has_moorings(text)
+      })
+      and any io.read_text(path, _) returned text {
+        path == options.clocks.path()
+          and every receiver in heard.river.receivers { receiver.is_checked_by(text) }
+      }
+  }
+
   for file in [options.stations, options.clocks] + options.logs { protect_input(file, options.out) }
 
   var surveyed = read(options.stations, river.read_stations)
   read(options.clocks, text => surveyed.read_clocks(text))
+  spec checked = surveyed
   var heard = Season(surveyed)
-  for log in options.logs { read(log, text => heard.read_log(text)) }
+  for at, log in options.logs {
+    invariant heard.is_whole and identical(heard.river, checked) and heard.logs.size == at
+    invariant every i in 0..at { was_read(options.logs[i], heard.logs[i]) }
+
+    read(log, text => heard.read_log(text))
+  }
 
   limits = Limits { top_speed: options.top_speed.units, visit_gap: options.visit_gap.ms() }
   finished = report.write(heard, limits)

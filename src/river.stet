@@ -170,6 +170,10 @@ pub fn River.read_clocks(edit self, text: Str) {
     @receivers[i].name == receiver.name and @receivers[i].station == receiver.station
   }
 
+  claim every stations: Text {
+    if (old self).has_moorings(stations) { @has_moorings(stations) }
+  }
+
   claim if succeeds {
     every i, receiver in old @receivers {
       if receiver.clock is none { @receivers[i].is_checked_by(text) }
