@@ -36,6 +36,9 @@ table Fault   | exit_code: u8 {
 
 data Failure { fault: Fault, message: Text }
 
+claim never uses files except [io.read_text, io.is_same_file, results.save]
+claim never uses results.save except [run]
+
 // Passes a file's text to `parse`, and adds the file's name to any problem that it finds.
 fn read<T: Owned>(file: cli.File, parse: fn(Str) -> T fails Problem) -> T fails Failure {
   text = io.read_text(file.path()) catch e {
@@ -80,7 +83,22 @@ fn run(options: Options) -> Text {
       }
   }
 
-  for file in [options.stations, options.clocks] + options.logs { protect_input(file, options.out) }
+  // Nothing is saved until each input has been found not to be one of the results.
+  claim before results.save(folder, finished) {
+    report.write returned finished
+      and every file in [options.stations, options.clocks] + options.logs {
+        results.would_replace(folder, file.path()) returned false
+      }
+  }
+
+  inputs = [options.stations, options.clocks] + options.logs
+  for at, file in inputs {
+    invariant every i in 0..at {
+      results.would_replace(options.out.path(), inputs[i].path()) returned false
+    }
+
+    protect_input(file, options.out)
+  }
 
   var surveyed = read(options.stations, river.read_stations)
   read(options.clocks, text => surveyed.read_clocks(text))

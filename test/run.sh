@@ -34,5 +34,10 @@ ln -s ../logs/bridge.csv linked/discards.csv
 expect_exit 2 --out linked logs/*.csv
 cmp logs/bridge.csv original
 
+# So would a folder that only leads to the input once it has been made.
+cp original histories.csv
+expect_exit 3 --out new/.. histories.csv
+cmp histories.csv original
+
 expect_exit 0 --help
 grep -q usage said
