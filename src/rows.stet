@@ -11,9 +11,32 @@ spec fn table(text: Str) -> List<List<List<u8>>> { csv.table_of(csv.without_bom(
 // The number of rows below the headings.
 pub spec fn count(text: Str) -> Int { max(table(text).size - 1, 0) }
 
+spec fn is_called(heading: [u8], column: Str) -> Bool {
+  heading.trim().map(c => c.lower_ascii()) == column
+}
+
 spec fn position(text: Str, column: Str) -> Int {
   headings = table(text).first() else return -1
-  headings.find_where(heading => heading.trim().map(c => c.lower_ascii()) == column) else -1
+  headings.find_where(heading => is_called(heading, column)) else -1
+}
+
+// Whether the file is CSV, with a cell in every row for each heading, and no heading twice.
+pub spec fn is_well_formed(text: Str) -> Bool {
+  headings = table(text).first() else return false
+  headings.size <= Size.max_items()
+    and csv.is_table(csv.without_bom(text, true), ',', headings.size)
+    and (every cells in table(text) { cells.size == headings.size })
+    and every i in 0..headings.size, j in 0..i { headings[i] == "" or headings[i] != headings[j] }
+}
+
+// Whether the file is well formed, and has just one heading for each of these columns.
+pub spec fn has_columns(text: Str, columns: [Str]) -> Bool {
+  headings = table(text).first() else return false
+  is_well_formed(text) and every column in columns {
+    position(text, column) >= 0 and every i in 0..headings.size {
+      is_called(headings[i], column) == (i == position(text, column))
+    }
+  }
 }
 
 // What a row has under this heading, without the spaces around it. The rows count from 0.
@@ -47,6 +70,11 @@ pub type Cursor {
   }
 
   claim @reader.has_failed() or is_after(@reader, @source, @done)
+  claim if is_well_formed(@source) {
+    not @reader.has_failed()
+      and @reader.names.size == table(@source)[0].size
+      and csv.is_table(@reader.remaining(), ',', @reader.names.size)
+  }
 
 // Whether the reader has just the file's rows after the first `done` left to read.
 spec fn is_after(reader: csv.Reader, text: Str, done: Int) -> Bool {
@@ -71,9 +99,23 @@ pub fn Cursor.new(source: Str, columns: [Str]) -> Cursor fails Problem {
     result.source == source and result.columns == columns and result.done == 0
   }
 
+  claim if has_columns(source, columns) { succeeds }
+
+  spec first = csv.skip_to_record(csv.without_bom(source, true), false)
+  prove if is_well_formed(source) { table(source)[0] == csv.cells_of(first, ',') }
+  prove if is_well_formed(source) { csv.is_record(first, ',', table(source)[0].size) }
+  prove if is_well_formed(source) { csv.is_record(first, ',', Size.max_items()) }
   reader = csv.named_reader(source, ',') catch e { fail problem_of(e) }
   proof csv.table_splits_at_first_record(reader.names, csv.without_bom(source, true), ',')
   headings = reader.names.map(name => name.trim().lower_ascii())
+  prove if columns.size > 0 and headings.size > 0 {
+    table(source).size > 0 and headings.size == table(source)[0].size
+  }
+
+  prove every i in 0..headings.size {
+    headings[i] == table(source)[0][i].trim().map(c => c.lower_ascii())
+  }
+
   var positions = List<Int>()
   for at, column in columns {
     invariant positions.size == at and every i in 0..at {
@@ -94,6 +136,7 @@ pub fn Cursor.next(edit self) -> Bool fails Problem {
   }
 
   claim if succeeds and not result { @done == old @done and @done == count(@source) }
+  claim if is_well_formed(@source) { succeeds }
 
   has_row = @reader.next() catch e { fail problem_of(e) }
   if has_row { @done += 1 }
@@ -105,6 +148,11 @@ fn problem_of(e: csv.ParseError) -> Problem {
 }
 
 fn position_of(column: Str, headings: [Text]) -> Int {
+  claim if succeeds { headings.find_where(heading => heading == column) == result }
+  claim every at in 0..headings.size {
+    if every i in 0..headings.size { (headings[i] == column) == (i == at) } { succeeds }
+  }
+
   if headings.count(heading => heading == column) > 1 {
     fail Problem { line: none, message: "there's more than one column called {column}" }
   }
@@ -131,7 +179,13 @@ pub fn Cursor.text(self, column: Int) -> Str {
 
 pub fn Cursor.time(self, column: Int) -> Time {
   require 0 <= column < @columns.size
-  claim if @is_on_row() and succeeds { time_in(@source, @done - 1, @columns[column]) == result }
+  claim if @is_on_row() {
+    if time_in(@source, @done - 1, @columns[column]) is some(at) {
+      succeeds and result == at
+    } else {
+      fails
+    }
+  }
 
   value = @text(column)
   times.parse(value)

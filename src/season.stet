@@ -34,6 +34,16 @@ pub spec fn is_logged(river: River, log: Str, end: Int, tag: Text, detection: De
   any at in 0..end { is_row(river, log, at, tag, detection) }
 }
 
+// Whether each of the log's rows before `end` has a tag, and a receiver and a time that can be
+// placed.
+pub spec fn are_sound(river: River, log: Str, end: Int) -> Bool {
+  every at in 0..end {
+    cell(log, at, "tag") != ""
+      and cell(log, at, "receiver") != ""
+      and any detection: Detection { is_row(river, log, at, cell(log, at, "tag"), detection) }
+  }
+}
+
 pub fn Season.new(take river: River) -> Season {
   claim identical(result.river, old river) and result.logs == [] and result.is_whole
 
@@ -45,11 +55,11 @@ pub fn Season.read_log(edit self, text: Str) {
   claim identical(@river, old @river)
   claim if succeeds { @logs == old @logs + [text] and @is_whole == old @is_whole }
 
-  // No row is passed over.
-  claim if succeeds {
-    every at in 0..rows.count(text) {
-      any tag: Text, detection: Detection { is_row(@river, text, at, tag, detection) }
-    }
+  // No row is passed over, and a sound log is accepted whatever was read before it.
+  claim if succeeds { are_sound(@river, text, rows.count(text)) }
+  claim if rows.has_columns(text, ["receiver", "time", "tag"])
+      and are_sound(@river, text, rows.count(text)) {
+    succeeds
   }
 
   spec was_whole = @is_whole
@@ -63,9 +73,7 @@ pub fn Season.read_log(edit self, text: Str) {
         == (is_filed(old @by_tag, tag, other) or is_logged(@river, text, row.done, tag, other))
     }
 
-    invariant every at in 0..row.done {
-      any tag: Text, other: Detection { is_row(@river, text, at, tag, other) }
-    }
+    invariant are_sound(@river, text, row.done)
 
     detection = @river.locate(row, row.text(0), row.time(1))
     tag = row.text(2)
