@@ -122,8 +122,8 @@ pub proof fn keeps_order(clock: Clock, earlier: Time, later: Time) {
     (i, j) = (line_of(checks, earlier), line_of(checks, later))
     (a_from, a_to) = (checks[i.0], checks[i.1])
     (b_from, b_to) = (checks[j.0], checks[j.1])
-    prove is_steady(a_from, a_to, earlier, a)
-    prove is_steady(b_from, b_to, later, b)
+
+    // Either one line corrects both times, or there's a check between them that neither can cross.
     if i == j { steady_keeps_order(a_from, a_to, earlier, a, later, b) }
     stays_beside_checks(a_from, a_to, earlier, a)
     stays_beside_checks(b_from, b_to, later, b)

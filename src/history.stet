@@ -73,6 +73,8 @@ fn from_track(track: [Detection], limits: Limits) -> History {
   spec var origins = List<Int>()
   for at, detection in track {
     invariant are_origins(origins, kept, track, verdicts, at)
+
+    // Each detection so far has gone to just one of the two lists.
     invariant every other: Detection {
       kept.count_of(other) + discards.count(discard => discard.detection == other)
         == track[..at].count_of(other)
@@ -89,12 +91,6 @@ fn from_track(track: [Detection], limits: Limits) -> History {
     invariant every discard in discards {
       not limits.can_swim(discard.detection, discard.conflict)
         and any i in 0..track.size { verdicts[i] is :kept and track[i] == discard.conflict }
-    }
-
-    invariant every discard in discards {
-      any i in 0..track.size {
-        track[i] == discard.detection and visits.stands_alone(track, i, limits)
-      }
     }
 
     match verdicts[at] {

@@ -291,9 +291,7 @@ pub proof fn follows_own_rows(
     } by {
       prove its_clock.checks.has(from) and its_clock.checks.has(to)
       if its_clock.checks.find(from) is some(i) and its_clock.checks.find(to) is some(j) {
-        prove i < j
         prove is_check_of(clocks, name, its_clock.checks[i + 1])
-        prove j == i + 1
       }
     }
   }

@@ -103,8 +103,6 @@ pub fn Cursor.new(source: Str, columns: [Str]) -> Cursor fails Problem {
 
   spec first = csv.skip_to_record(csv.without_bom(source, true), false)
   prove if is_well_formed(source) { table(source)[0] == csv.cells_of(first, ',') }
-  prove if is_well_formed(source) { csv.is_record(first, ',', table(source)[0].size) }
-  prove if is_well_formed(source) { csv.is_record(first, ',', Size.max_items()) }
   reader = csv.named_reader(source, ',') catch e { fail problem_of(e) }
   proof csv.table_splits_at_first_record(reader.names, csv.without_bom(source, true), ',')
   headings = reader.names.map(name => name.trim().lower_ascii())

@@ -67,7 +67,6 @@ pub fn Season.read_log(edit self, text: Str) {
   var row = rows.Cursor(text, ["receiver", "time", "tag"])
   while row.next() {
     invariant row.source == text and row.columns == ["receiver", "time", "tag"]
-    invariant every _, heard in @by_tag { heard.size > 0 }
     invariant every tag: Text, other: Detection {
       is_filed(@by_tag, tag, other)
         == (is_filed(old @by_tag, tag, other) or is_logged(@river, text, row.done, tag, other))

@@ -145,12 +145,6 @@ pub proof fn outnumbered_is_clear_cut(track: [Detection], is_false: [Bool], limi
     }
   } by {
     if group.find(true) is some(stray) {
-      prove every at in 0..track.size {
-        if is_clash(track, is_false, stray, at, limits) {
-          is_against(track, is_false, group, at, limits)
-        }
-      }
-
       group_is_no_better_off(track, is_false, group, stray, track.size, limits)
     }
   }

@@ -64,30 +64,8 @@ pub fn split(track: [Detection], limits: Limits) -> List<Visit> {
 
   var visits = List<Visit>(), start = 0
   for at in 0..track.size {
-    invariant if has_no_lone_leap(track, limits) { leaps_are_confirmed(visits, limits) }
-    invariant if visits.last() is some(last) {
-      start > 0
-        and last.departure() == track[start - 1]
-        and (last.detections.size > 1
-          or start == track.size
-          or stands_alone(track, start - 1, limits))
-    }
-
     invariant 0 <= start <= at and (at < track.size or start == at)
     invariant if 0 < start < track.size { not limits.is_same_visit(track[start - 1], track[start]) }
-    invariant every i in 0..start {
-      if stands_alone(track, i, limits) {
-        any visit in visits { visit.detections == [track[i]] }
-      }
-    }
-
-    invariant every visit in visits {
-      if visit.detections.size == 1 {
-        any i in 0..track.size {
-          track[i] == visit.arrival() and stands_alone(track, i, limits)
-        }
-      }
-    }
 
     invariant visits.flat_map(visit => visit.detections) == track[..start]
     invariant every i in start + 1..min(at + 1, track.size) {

@@ -37,13 +37,4 @@ proof fn company_is_kept(
 
   require not visits.stands_alone(track, origins[i], limits)
   claim not visits.stands_alone(kept, i, limits)
-
-  at = origins[i]
-  if at > 0 and limits.is_same_visit(track[at - 1], track[at]) {
-    prove verdicts[at - 1] is :kept
-    prove i > 0 and origins[i - 1] == at - 1
-  } else {
-    prove at + 1 < track.size and verdicts[at + 1] is :kept
-    prove i + 1 < kept.size and origins[i + 1] == at + 1
-  }
 }

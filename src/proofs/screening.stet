@@ -170,12 +170,7 @@ proof fn remedy_is_route(track: [Detection], is_dropped: [Bool], end: Int, limit
   claim route.is_route_to(track, good_stops(is_dropped, end), last_good(is_dropped, end), limits)
   decreases end + 1
 
-  if end > start {
-    remedy_is_route(track, is_dropped, end - 1, limits)
-    if not is_stray(is_dropped, end) {
-      prove route.is_leg(track, last_good(is_dropped, end - 1), end, limits)
-    }
-  }
+  if end > start { remedy_is_route(track, is_dropped, end - 1, limits) }
 }
 
 proof fn good_count_is_count(is_dropped: [Bool], size: Int) {
@@ -202,6 +197,4 @@ proof fn stops_are_counted(
   stops_rise(track, stops, track.size, limits)
   if i > 1 { stops_are_counted(track, stops, verdicts, i - 1, limits) }
   prove every at in stops[i - 1] + 1..stops[i] { verdicts[at] is not :kept }
-  prove verdicts[stops[i - 1] + 1..stops[i]].count(verdict => verdict is not :kept)
-    == stops[i] - stops[i - 1] - 1
 }

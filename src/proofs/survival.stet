@@ -33,8 +33,8 @@ proof fn kept_are_in_reach(
   if from <= at {
     if verdicts[at] is :kept {
       kept_are_in_reach(track, is_false, verdicts, from, at - 1, at, limits)
-      prove screening.are_consecutive(verdicts, at, to)
-      times_rise(track, at, to)
+
+      // The last move is possible too, since no kept detection is between its ends.
       reach_carries_on(track[from], track[at], track[to], limits)
     } else {
       kept_are_in_reach(track, is_false, verdicts, from, at - 1, to, limits)
