@@ -77,11 +77,14 @@ pub fn Clock.correct(self, shown: Time) -> Time? {
   }
 
   // Outside the checks, a clock keeps its average rate, or the offset of its only check.
-  claim if result is some(actual) and not @covers(shown) {
-    if @checks.size == 1 {
-      actual - shown == @checks[0].actual - @checks[0].shown
-    } else {
-      is_steady(@checks[0], @checks[@checks.size - 1], shown, actual)
+  claim every actual: Time {
+    if not @covers(shown) {
+      (result == actual)
+        == if @checks.size == 1 {
+          actual - shown == @checks[0].actual - @checks[0].shown
+        } else {
+          is_steady(@checks[0], @checks[@checks.size - 1], shown, actual)
+        }
     }
   }
 
