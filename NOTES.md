@@ -6,6 +6,10 @@
   doesn't say. The program keeps the route with the most detections, then the one with the least
   swimming effort, and then the one with the earlier detections. For a fish that was heard only
   twice, that's a guess, so the discard names the detection that was kept in its place.
+- **What if false detections agree with each other?** Rule 4 needs the good ones to outvote them, as
+  README.md describes. If there are as many false ones, as when two at one station fall between a
+  fish's only two good ones, they can be kept and the good ones discarded. And two false ones within
+  the visit gap aren't isolated, so they outweigh any isolated good ones that are out of their reach.
 - **What if an impossible move has no isolated detection at either end?** The spec only discards
   isolated ones, so both ends are kept and the visit is marked `too_fast`.
 - **Can a receiver be moved, or its clock be set back, during the season?** The spec mentions

@@ -64,20 +64,58 @@ and `outside_clock_checks` if the row depends on a time that's only an estimate.
 
 ## What's proved, and what's tested
 
-Proved, for every input:
+These are proved for every input, of a run that doesn't crash or run out of memory.
 
-- Between two clock checks, a corrected time is the nearest millisecond to what steady drift gives.
-  Correcting a clock never swaps two of its detections, even outside the checks.
-- A fish's history depends only on which detections it has, and not on their order or repeats.
-- Each of those detections is in exactly one visit or one discard, and visits end just as the rule says.
-- Only isolated detections are discarded, as few as possible, and each with a kept detection that the
-  fish couldn't have swum to or from. No impossible move is left with an isolated detection at either end.
-- If a possible journey has isolated false detections scattered through it, each out of reach of a
-  good detection on both sides, then all the false ones are discarded and all the good ones survive.
+**Reading**
 
-Those proofs take as given the program's own tests of "isolated" and, for "as few as possible", of
-which moves may stand. Those two are only checked against a model that tries every choice of
-discards, as is the choice by least effort. These are also only tested: reading the files, giving
-each detection its receiver's clock and place, filing it by tag, the wording and order of the
-output, and saving it safely. test/season.py checks that the built program recovers a simulated
+- Every row of every log that's named becomes a detection of its own tag, at the station and km of
+  its own receiver, and timed by that receiver's checks and no others. No detection is made up.
+- A log whose rows are all sound is accepted, whatever was read before it.
+- histories.csv and discards.csv are the same to the byte whichever log is read first, whichever log
+  a row is in, and however often it's repeated.
+
+**Clocks**
+
+- Between two checks, a corrected time is the nearest millisecond to what steady drift gives. Outside
+  them, it's the estimate that the rules describe. A receiver's checks only count as contradicting
+  each other if no clock that runs forward could give them.
+- Correcting a clock never swaps two of its detections, even outside the checks. Nor are two
+  receivers' detections swapped, if both are within their checks, both clocks drift steadily, and a
+  whole millisecond of true time lies between them.
+
+**Histories**
+
+- Each of a fish's detections is in exactly one visit or one discard, and visits end just as the rule says.
+- Only a detection that would be a visit all by itself is discarded, and each with a kept detection
+  that the fish couldn't have swum to or from. No smaller set of discards would keep the rules.
+- No impossible move is left with an isolated detection, or a visit of one detection, at either end.
+- If the good detections make a possible journey and the false ones are isolated, then all the false
+  ones are discarded and all the good ones survive, as long as the good ones outvote them. That is,
+  any false detections that one fish could have made are out of reach of a longer visit, or of more
+  good detections than they number. They may come first, last or together. So if they're the only
+  false ones, one needs two good detections against it, and two together need at most three each.
+- The same is true of any number of false detections that each stand between two good ones, out of
+  reach of both.
+
+**Saving**
+
+- Nothing is saved until each input has been found not to be one of the two results. The old
+  histories are then removed, the discards saved and the new histories saved, in that order, and no
+  other file is saved or removed.
+
+### Where the proofs stop
+
+If the good detections don't outvote the false ones, good ones may be discarded in their place
+(see NOTES.md). The proofs take the CSV library's claims as given. These are only tested:
+
+- Turning a cell's text into a time or a km, and the options into a top speed and a gap.
+- That sound stations and clock checks are accepted, and the message for each mistake.
+- The choice by least effort, which kept detection a reason names, and the order of detections at
+  one instant.
+- Writing the histories as rows, with their speeds, notes and reasons, and the summary.
+- That the order of saving is enough when a run is killed, the disk fails or two runs overlap.
+
+src/model.tests compares both files and the summary, whole, with a model that tries every choice of
+discards. It draws receivers with one to four checks, times outside the checks, drifts that need
+rounding, and logs that overlap. test/season.py checks that the built program recovers a simulated
 season from 800,000 detections.
