@@ -57,3 +57,10 @@ test "a visit of two detections outweighs any number of isolated ones" {
 test "an impossible move between two longer visits stands" {
   expect kept([(0, 0), (0, 10), (20, 15), (50, 20), (50, 30)]) == [0, 1, 3, 4]
 }
+
+// Comparing each detection with all those before it would exceed a test's limit on steps.
+test "a code that's heard at two distant stations for days is judged promptly" {
+  var pairs: List<(Int, Int)> = [(0, 0)]
+  for ping in 1..=100_000 { pairs.extend([(0, 3 * ping), (300, 3 * ping + 1)]) }
+  expect kept(pairs).map(at => pairs[at].0) == List.filled(100_001, 0)
+}
