@@ -22,13 +22,17 @@ pub data Detection {
 
 pub Detection is Ordered
 
+pub spec fn are_in_order(track: [Detection]) -> Bool {
+  every i in 0..track.size, j in i..track.size { track[i].time <= track[j].time }
+}
+
 // Returns the detections in order of true time. Downloads often overlap, so repeats are merged, or
 // else a false detection would seem to confirm itself.
 pub fn merge(take heard: List<Detection>) -> List<Detection> {
   claim every detection in old heard { result.has(detection) }
   claim every detection in result { (old heard).has(detection) }
   claim every i in 0..result.size, j in i + 1..result.size { result[i] < result[j] }
-  claim every i in 1..result.size { result[i - 1].time <= result[i].time }
+  claim are_in_order(result)
 
   heard.sort()
   heard.dedup()
@@ -44,6 +48,12 @@ pub fn Limits.can_swim(self, a: Detection, b: Detection) -> Bool {
   claim result == ((a.place - b.place).abs() * 1_000_000 <= (a.time - b.time).abs() * @top_speed)
 
   i128(distance(a, b)) * 1_000_000 <= i128(interval(a, b)) * @top_speed
+}
+
+// A fish that can swim from `a` to `b` and on to `c` can swim straight there.
+pub proof fn reach_carries_on(a: Detection, b: Detection, c: Detection, limits: Limits) {
+  require a.time <= b.time <= c.time, limits.can_swim(a, b), limits.can_swim(b, c)
+  claim limits.can_swim(a, c)
 }
 
 // Whether two detections that follow one another belong to one visit.

@@ -31,6 +31,7 @@ pub fn build(heard: [Detection], limits: Limits) -> History {
 }
 
 fn from_track(track: [Detection], limits: Limits) -> History {
+  proved require detections.are_in_order(track)
   claim every detection: Detection { result.count_of(detection) == track.count_of(detection) }
 
   // The visits hold just the detections that were judged fit to keep, in their order.
@@ -129,7 +130,7 @@ spec fn kept_of(track: [Detection], verdicts: [Verdict], size: Int) -> [Detectio
 pub proof fn reading_order_is_ignored(a: [Detection], b: [Detection], limits: Limits) {
   require every detection in a { b.has(detection) }
   require every detection in b { a.has(detection) }
-  claim build(a, limits) == build(b, limits)
+  claim if build(a, limits) returns first and build(b, limits) returns second { first == second }
 
   same_members_sorted(detections.merge(a), detections.merge(b), (x, y) => x < y)
 }

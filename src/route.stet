@@ -65,20 +65,42 @@ data Approach {
   size: Int = 0,  // Its number of stops, counting both ends, or 0 if there's no such route.
   effort: i128 = 0,
   previous: Int = start,
-  largest_size: Int = 0,  // The largest size for this stop or an earlier one.
 }
 
 // Of the longest routes, returns the one with the least effort, and then the earliest stops.
 pub fn longest(track: [Detection], limits: Limits) -> List<Int> {
+  proved require detections.are_in_order(track)
   claim is_longest_route(track, result, limits)
 
   // The approach to a stop is at `stop + 1`, which leaves room for the start.
-  var approaches: List<Approach> = [Approach { size: 1, largest_size: 1 }]
+  var approaches: List<Approach> = [Approach { size: 1 }]
+
+  // The first rank has the latest stop that can't be skipped. Each later one has the stops since
+  // then whose approaches are one longer, and that's at most one stop for each place.
+  var ranks: List<List<Int>> = [[start]]
   for to in 0..track.size + 1 {
     invariant approaches.size == to + 1 and are_best(track, approaches, limits)
+    invariant are_ranked(track, approaches, ranks, limits)
 
-    next = best_approach(track, approaches, limits)
+    prove every rank in ranks, from in rank { start <= from < to <= track.size }
+
+    // A fish that could get here from one rank could also get here from each lower one.
+    reached = ranks.partition_point(rank => rank.any(from => is_allowed(track, from, to, limits)))
+    proof none_is_better(track, approaches, ranks, reached, limits)
+    if reached == 0 {
+      approaches.push(Approach {})
+      continue
+    }
+
+    next = easiest_approach(track, approaches, ranks[reached - 1], limits)
     approaches.push(next)
+    if to == track.size or not is_isolated(track, to, limits) {
+      ranks = [[to]]
+    } else if reached == ranks.size {
+      ranks.push([to])
+    } else {
+      ranks[reached].push(to)
+    }
   }
 
   var stops = List.filled(approaches[track.size + 1].size, start), stop = track.size
@@ -105,33 +127,44 @@ pub fn longest(track: [Detection], limits: Limits) -> List<Int> {
   stops
 }
 
-// Returns the approach to the first stop that doesn't have one yet.
-fn best_approach(track: [Detection], approaches: [Approach], limits: Limits) -> Approach {
-  proved require approaches.size <= track.size + 1 and are_best(track, approaches, limits)
-  claim is_best(track, approaches, approaches.size - 1, result, limits)
+// Returns the approach to the first stop that doesn't have one yet, by way of a stop in this rank.
+fn easiest_approach(
+  track: [Detection],
+  approaches: [Approach],
+  rank: [Int],
+  limits: Limits,
+) -> Approach {
+  proved require approaches.size <= track.size + 1
+  proved require every from in rank {
+    start <= from < approaches.size - 1 and approaches[from + 1].size > 0
+  }
+
+  claim if any from in rank { is_allowed(track, from, approaches.size - 1, limits) } {
+    rank.has(result.previous)
+      and is_allowed(track, result.previous, approaches.size - 1, limits)
+      and result.size == approaches[result.previous + 1].size + 1
+  }
 
   to = approaches.size - 1
   var best = Approach {}
-  for from in reverse start..to {
-    invariant every at in from..to { at >= 0 and is_isolated(track, at, limits) or at == start }
-    invariant is_real(track, approaches, to, best, limits)
-    invariant every at in from..to { is_no_worse(track, approaches, at, to, best, limits) }
-
-    before = approaches[from + 1]
-    if before.largest_size + 1 < best.size { break }  // Nothing earlier can catch up.
-
-    if before.size > 0 and is_allowed(track, from, to, limits) {
-      size = before.size + 1
-      effort = before.effort + effort_of(track, from, to)
-      if size > best.size or (size == best.size and effort <= best.effort) {
-        best = Approach { size, effort, previous: from }
-      }
+  for at, from in rank {
+    invariant if best.size == 0 {
+      every i in 0..at { not is_allowed(track, rank[i], to, limits) }
+    } else {
+      rank.has(best.previous)
+        and is_allowed(track, best.previous, to, limits)
+        and best.size == approaches[best.previous + 1].size + 1
     }
 
-    if from != start and not is_isolated(track, from, limits) { break }
+    if not is_allowed(track, from, to, limits) { continue }
+    before = approaches[from + 1]
+    effort = before.effort + effort_of(track, from, to)
+    if best.size == 0 or effort < best.effort {
+      best = Approach { size: before.size + 1, effort, previous: from }
+    }
   }
 
-  Approach { ..best, largest_size: max(best.size, approaches[to].largest_size) }
+  best
 }
 
 // Distance times speed. Its total is least for a fish that swims steadily and makes no detours.

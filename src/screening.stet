@@ -10,6 +10,7 @@ pub type Verdict = kept | discarded(conflict: Size)
 
 // Returns a verdict for each detection of a track, which is in order of time.
 pub fn judge(track: [Detection], limits: Limits) -> List<Verdict> {
+  proved require detections.are_in_order(track)
   claim result.size == track.size
 
   // As few as possible are discarded.

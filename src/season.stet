@@ -149,24 +149,27 @@ pub spec fn have_same_rows(a: Season, b: Season) -> Bool {
 
 pub proof fn same_rows_give_same_fish(a: Season, b: Season, limits: Limits) {
   require have_same_rows(a, b)
-  claim a.into_fish(limits) == b.into_fish(limits)
+  claim if a.into_fish(limits) returns first and b.into_fish(limits) returns second {
+    first == second
+  }
 
   prove every tag: Text, detection: Detection {
     is_filed(a.by_tag, tag, detection) == is_filed(b.by_tag, tag, detection)
   }
 
-  (first, second) = (a.into_fish(limits), b.into_fish(limits))
-  prove every tag: Text { (a.heard(tag).size > 0) == (b.heard(tag).size > 0) } by {
-    if a.heard(tag).first() is some(detection) { prove is_filed(a.by_tag, tag, detection) }
-    if b.heard(tag).first() is some(detection) { prove is_filed(b.by_tag, tag, detection) }
-  }
+  if a.into_fish(limits) returns first and b.into_fish(limits) returns second {
+    prove every tag: Text { (a.heard(tag).size > 0) == (b.heard(tag).size > 0) } by {
+      if a.heard(tag).first() is some(detection) { prove is_filed(a.by_tag, tag, detection) }
+      if b.heard(tag).first() is some(detection) { prove is_filed(b.by_tag, tag, detection) }
+    }
 
-  same_members_sorted(first.map(fish => fish.tag), second.map(fish => fish.tag), (x, y) => x < y)
-  prove every i in 0..first.size { first[i] == second[i] } by {
-    tag = first[i].tag
-    prove second[i].tag == tag
-    prove every detection in a.heard(tag) { is_filed(a.by_tag, tag, detection) }
-    prove every detection in b.heard(tag) { is_filed(b.by_tag, tag, detection) }
-    history.reading_order_is_ignored(a.heard(tag), b.heard(tag), limits)
+    same_members_sorted(first.map(fish => fish.tag), second.map(fish => fish.tag), (x, y) => x < y)
+    prove every i in 0..first.size { first[i] == second[i] } by {
+      tag = first[i].tag
+      prove second[i].tag == tag
+      prove every detection in a.heard(tag) { is_filed(a.by_tag, tag, detection) }
+      prove every detection in b.heard(tag) { is_filed(b.by_tag, tag, detection) }
+      history.reading_order_is_ignored(a.heard(tag), b.heard(tag), limits)
+    }
   }
 }

@@ -12,7 +12,7 @@ part proofs/survival
 // isolated. The false ones may come first, last or together.
 pub spec fn is_journey(track: [Detection], is_false: [Bool], limits: Limits) -> Bool {
   is_false.size == track.size
-    and (every at in 1..track.size { track[at - 1].time <= track[at].time })
+    and detections.are_in_order(track)
     and (every at in 0..track.size { not is_false[at] or stands_alone(track, at, limits) })
     and are_in_reach(track, is_false.map(it => not it), limits)
 }

@@ -2,12 +2,6 @@
 // discards.
 part of survival
 
-// A fish that can swim from `a` to `b` and on to `c` can swim straight there.
-proof fn reach_carries_on(a: Detection, b: Detection, c: Detection, limits: Limits) {
-  require a.time <= b.time <= c.time, limits.can_swim(a, b), limits.can_swim(b, c)
-  claim limits.can_swim(a, c)
-}
-
 // Every kept detection can reach the kept one at `to`. None between `at` and `to` is kept.
 proof fn kept_are_in_reach(
   track: [Detection],
@@ -29,26 +23,16 @@ proof fn kept_are_in_reach(
   claim limits.can_swim(track[from], track[to]) and track[from].time <= track[to].time
   decreases (to, at + 1)
 
-  times_rise(track, from, to)
   if from <= at {
     if verdicts[at] is :kept {
       kept_are_in_reach(track, is_false, verdicts, from, at - 1, at, limits)
 
       // The last move is possible too, since no kept detection is between its ends.
-      reach_carries_on(track[from], track[at], track[to], limits)
+      detections.reach_carries_on(track[from], track[at], track[to], limits)
     } else {
       kept_are_in_reach(track, is_false, verdicts, from, at - 1, to, limits)
     }
   }
-}
-
-proof fn times_rise(track: [Detection], from: Int, to: Int) {
-  require every at in 1..track.size { track[at - 1].time <= track[at].time }
-  require 0 <= from <= to < track.size
-  claim track[from].time <= track[to].time
-  decreases to
-
-  if from < to { times_rise(track, from, to - 1) }
 }
 
 // The discards are the false detections that weren't kept, and at least the good ones against those
