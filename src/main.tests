@@ -104,6 +104,18 @@ test "a bad command line is refused" with scenarios {
   })
 }
 
+test "a second file of clock checks doesn't silently replace the first" with scenarios {
+  with_tool(() => {
+    write_file(
+      "autumn",
+      "receiver,receiver_time,true_time\nR2,2026-10-01 00:00:00,2026-10-01 00:00:00\n",
+    )
+    expect run_command("{setup} --clocks autumn --top-speed 2 bridge")
+      == refusal(2, "--clocks was given twice (see --help)")
+    expect saved() == (none, none)
+  })
+}
+
 test "an input is never overwritten" with scenarios {
   name = each("histories.csv", "discards.csv")
   (inputs, contents) = each(
