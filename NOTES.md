@@ -32,6 +32,7 @@
 
 - One bad row stops the run before anything is saved, and the message names its file and line. That
   includes a receiver that isn't in the stations file, whether it's in a log or in a clock check.
+- An option that's given twice is refused, so all the clock checks have to be in one file.
 - A receiver's checks are refused unless its time and the true time both rise from each to the next.
 - Names and tags are compared exactly, apart from spaces around them. Headings may be in any case.
 - Times are kept to the millisecond, distances to the meter, and speeds to 0.001 m/s, rounded up.

@@ -121,7 +121,7 @@ fn run(options: Options) -> Text {
 }
 
 fn main() -> u8 {
-  options = cli.read<Options>("fish-passage") catch e { return cli.report(e) }
+  options = cli.read<Options>("fish-passage", reject_repeats: true) catch e { return cli.report(e) }
   summary = run(options) catch e {
     return io.report(e.fault.exit_code, "fish-passage: {system.unquoted_line(e.message)}")
   }
