@@ -10,6 +10,10 @@ test "columns are found by heading, in a file as a spreadsheet saves it" {
     == [("a,b", 1000)]
 }
 
+test "other columns are ignored, even if they share a heading" {
+  expect read("time,tag,value,unit,value,unit\n1970-01-01 00:00:01,a,3,m,12,C\n") == [("a", 1000)]
+}
+
 test "a file may have headings and no rows" { expect read("tag,time\n").is_empty() }
 
 test "a missing or repeated column is refused" {
