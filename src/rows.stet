@@ -20,13 +20,12 @@ spec fn position(text: Str, column: Str) -> Int {
   headings.find_where(heading => is_called(heading, column)) else -1
 }
 
-// Whether the file is CSV, with a cell in every row for each heading, and no heading twice.
+// Whether the file is CSV, with a cell in every row for each heading.
 pub spec fn is_well_formed(text: Str) -> Bool {
   headings = table(text).first() else return false
   headings.size <= Size.max_items()
     and csv.is_table(csv.without_bom(text, true), ',', headings.size)
     and (every cells in table(text) { cells.size == headings.size })
-    and every i in 0..headings.size, j in 0..i { headings[i] == "" or headings[i] != headings[j] }
 }
 
 // Whether the file is well formed, and has just one heading for each of these columns.
