@@ -62,22 +62,24 @@ pub type Cursor {
   pub readonly columns: [Str],
   pub readonly done: Size,  // How many rows have been read, counting the current one.
   reader: csv.Reader,
+  width: Size,  // The number of headings.
   positions: List<Int>,
 }
   claim @positions.size == @columns.size and every i in 0..@columns.size {
-    0 <= @positions[i] < @reader.names.size and @positions[i] == position(@source, @columns[i])
+    0 <= @positions[i] < @width and @positions[i] == position(@source, @columns[i])
   }
 
   claim @reader.has_failed() or is_after(@reader, @source, @done)
   claim if is_well_formed(@source) {
     not @reader.has_failed()
-      and @reader.names.size == table(@source)[0].size
-      and csv.is_table(@reader.remaining(), ',', @reader.names.size)
+      and @width == table(@source)[0].size
+      and csv.is_table(@reader.remaining(), ',', @width)
   }
 
 // Whether the reader has just the file's rows after the first `done` left to read.
 spec fn is_after(reader: csv.Reader, text: Str, done: Int) -> Bool {
-  reader.has_usable_header()
+  reader.names.size == 0
+    and reader.max_cells == Size.largest()
     and not reader.is_exact()
     and reader.separator_byte() == ','
     and 0 <= done < table(text).size
@@ -86,7 +88,7 @@ spec fn is_after(reader: csv.Reader, text: Str, done: Int) -> Bool {
 
 // Whether the cursor holds the cells of the last row that it counted.
 pub spec fn Cursor.is_on_row(self) -> Bool {
-  @done > 0 and @reader.row.size == @reader.names.size and every i in 0..@columns.size {
+  @done > 0 and @reader.row.size == @width and every i in 0..@columns.size {
     @reader.row[@positions[i]].bytes.trim() == cell(@source, @done - 1, @columns[i])
   }
 }
@@ -102,9 +104,12 @@ pub fn Cursor.new(source: Str, columns: [Str]) -> Cursor fails Problem {
 
   spec first = csv.skip_to_record(csv.without_bom(source, true), false)
   prove if is_well_formed(source) { table(source)[0] == csv.cells_of(first, ',') }
-  reader = csv.named_reader(source, ',') catch e { fail problem_of(e) }
-  proof csv.table_splits_at_first_record(reader.names, csv.without_bom(source, true), ',')
-  headings = reader.names.map(name => name.trim().lower_ascii())
+
+  // A reader that took the headings as its names would refuse two ignored columns with one name.
+  var reader = csv.reader(source, ',')
+  _ = reader.next() catch e { fail problem_of(e) }
+  proof csv.table_splits_at_first_record(reader.row, csv.without_bom(source, true), ',')
+  headings = reader.row.map(name => name.trim().lower_ascii())
   prove if columns.size > 0 and headings.size > 0 {
     table(source).size > 0 and headings.size == table(source)[0].size
   }
@@ -116,13 +121,13 @@ pub fn Cursor.new(source: Str, columns: [Str]) -> Cursor fails Problem {
   var positions = List<Int>()
   for at, column in columns {
     invariant positions.size == at and every i in 0..at {
-      0 <= positions[i] < reader.names.size and positions[i] == position(source, columns[i])
+      0 <= positions[i] < headings.size and positions[i] == position(source, columns[i])
     }
 
     positions.push(position_of(column, headings))
   }
 
-  Cursor { source, columns, done: 0, reader, positions }
+  Cursor { source, columns, done: 0, reader, width: headings.size, positions }
 }
 
 // Moves to the next row, or returns false if there's none.
@@ -136,8 +141,13 @@ pub fn Cursor.next(edit self) -> Bool fails Problem {
   claim if is_well_formed(@source) { succeeds }
 
   has_row = @reader.next() catch e { fail problem_of(e) }
-  if has_row { @done += 1 }
-  has_row
+  if not has_row { return false }
+  @done += 1
+  if @reader.row.size != @width {
+    fail problem_of(csv.ParseError { line: @reader.line, kind: :wrong_cell_count })
+  }
+
+  true
 }
 
 fn problem_of(e: csv.ParseError) -> Problem {

@@ -19,7 +19,7 @@ test "a file may have headings and no rows" { expect read("tag,time\n").is_empty
 test "a missing or repeated column is refused" {
   expect read("") fails Problem { line: none, message: "there's no column called tag" }
   expect read("tag,when\n") fails Problem { line: none, message: "there's no column called time" }
-  expect read("tag,time,Tag\n") fails Problem {
+  expect read(each("tag,time,tag\n", "tag,time,Tag\n")) fails Problem {
     line: none,
     message: "there's more than one column called tag",
   }
@@ -33,4 +33,11 @@ test "a bad row is refused with its line" {
   }
 
   expect read("tag,time\na,1970-01-01 00:00:01\nb") fails Problem { line: 3, .. }
+}
+
+test "a row with too few or too many cells is refused" {
+  expect read("tag,time,depth\na,1970-01-01 00:00:01{each("", ",3,4")}\n") fails Problem {
+    line: 2,
+    message: "a row has a different number of cells than the header",
+  }
 }
