@@ -82,8 +82,6 @@ pub fn longest(track: [Detection], limits: Limits) -> List<Int> {
     invariant approaches.size == to + 1 and are_best(track, approaches, limits)
     invariant are_ranked(track, approaches, ranks, limits)
 
-    prove every rank in ranks, from in rank { start <= from < to <= track.size }
-
     // A fish that could get here from one rank could also get here from each lower one.
     reached = ranks.partition_point(rank => rank.any(from => is_allowed(track, from, to, limits)))
     proof none_is_better(track, approaches, ranks, reached, limits)

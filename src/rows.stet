@@ -102,9 +102,6 @@ pub fn Cursor.new(source: Str, columns: [Str]) -> Cursor fails Problem {
 
   claim if has_columns(source, columns) { succeeds }
 
-  spec first = csv.skip_to_record(csv.without_bom(source, true), false)
-  prove if is_well_formed(source) { table(source)[0] == csv.cells_of(first, ',') }
-
   // A reader that took the headings as its names would refuse two ignored columns with one name.
   var reader = csv.reader(source, ',')
   _ = reader.next() catch e { fail problem_of(e) }

@@ -101,7 +101,6 @@ pub proof fn good_detections_survive(track: [Detection], is_false: [Bool], limit
 
     discards_add_up(track, is_false, kept_strays, verdicts, track.size, limits)
     prove not kept_strays.has(true)
-    prove kept_strays.count_of(true) == 0
   }
 }
 

@@ -65,6 +65,8 @@ pub fn split(track: [Detection], limits: Limits) -> List<Visit> {
   var visits = List<Visit>(), start = 0
   for at in 0..track.size {
     invariant 0 <= start <= at and (at < track.size or start == at)
+
+    // The visit that's under way begins at `start`, and is unbroken so far.
     invariant if 0 < start < track.size { not limits.is_same_visit(track[start - 1], track[start]) }
 
     invariant visits.flat_map(visit => visit.detections) == track[..start]

@@ -95,17 +95,15 @@ proof fn lower_rank_is_in_reach(
   decreases from + 1
 
   (anchor, to) = (ranks[0][0], approaches.size - 1)
-  prove anchor <= from
   if rank < approaches[from + 1].size - approaches[anchor + 1].size {
     previous = approaches[from + 1].previous
-    prove is_best(track, approaches, from, approaches[from + 1], limits)
+
+    // The fish could have passed `from` unheard.
     if previous != start and to != track.size {
       detections.reach_carries_on(track[previous], track[from], track[to], limits)
     }
 
     lower_rank_is_in_reach(track, approaches, ranks, previous, rank, limits)
-  } else {
-    prove ranks[rank].has(from)
   }
 }
 
