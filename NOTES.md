@@ -9,12 +9,28 @@
 - **What if false detections agree with each other?** Rule 4 needs the good ones to outvote them, as
   README.md describes. If there are as many false ones, as when two at one station fall between a
   fish's only two good ones, they can be kept and the good ones discarded. And two false ones within
-  the visit gap aren't isolated, so they outweigh any isolated good ones that are out of their reach.
+  the visit gap aren't isolated, so they outweigh any number of isolated good ones that are out of
+  their reach. One false ping that two receivers at a station both hear is enough. The history has no
+  note of it. The alternative is to keep both sides and mark the move `too_fast`.
+- **Should a detection elsewhere make its neighbors isolated?** Today it does, which can cost good
+  detections. If two stations are close enough to hear a fish by turns, every detection is isolated,
+  and one station's can all be discarded. And if a false detection splits a visit of two, and the
+  next move is slightly too fast, all three are discarded, though without the false one the visit
+  would stand. The alternative is to call a detection isolated only if its station heard the tag at
+  no other time within the gap. That would keep these, but also more pairs of false ones.
 - **What if an impossible move has no isolated detection at either end?** The spec only discards
   isolated ones, so both ends are kept and the visit is marked `too_fast`.
 - **Can a receiver be moved, or its clock be set back, during the season?** The spec mentions
   neither, so a receiver has one station and one clock that only runs forward. Give it a new name
   from that point on.
+- **Should a clock's drift have a limit?** It has none, so a check with the wrong month is believed,
+  and can move a visit by weeks and reorder a history with no note. A limit would need a number.
+- **Should a log that looks odd be refused?** These are all valid CSV, and are read without a warning:
+  - A log that's cut short inside its last tag, which makes a new fish.
+  - A tag with a no-break space beside it, which also makes a new fish.
+  - A lone `"` as a ditto mark in another column, which hides the rows down to the next one.
+  - An earlier run's discards.csv. Its times are corrected twice, so a false detection can confirm
+    itself.
 
 ## Rules that must always hold
 
@@ -32,9 +48,10 @@
 
 - One bad row stops the run before anything is saved, and the message names its file and line. That
   includes a receiver that isn't in the stations file, whether it's in a log or in a clock check.
+- A row is bad unless it has a cell for each heading, even in the columns that are ignored.
 - An option that's given twice is refused, so all the clock checks have to be in one file.
 - A receiver's checks are refused unless its time and the true time both rise from each to the next.
-- Names and tags are compared exactly, apart from spaces around them. Headings may be in any case.
+- Names and tags are compared exactly, apart from ASCII spaces around them. Headings may be in any case.
 - Times are kept to the millisecond, distances to the meter, and speeds to 0.001 m/s, rounded up.
 - Exactly the top speed is possible, and a silence of exactly the gap doesn't end a visit.
 - Speed is judged between the stations themselves, with no allowance for how far a receiver hears.

@@ -70,7 +70,8 @@ These are proved for every input, of a run that doesn't crash or run out of memo
 
 - Every row of every log that's named becomes a detection of its own tag, at the station and km of
   its own receiver, and timed by that receiver's checks and no others. No detection is made up.
-- A log whose rows are all sound is accepted, whatever was read before it.
+- A log is accepted, whatever was read before it, if it's valid CSV with its three columns, and each
+  row has a tag, a receiver with a clock check, and a time that can be read and corrected.
 - histories.csv and discards.csv are the same to the byte whichever log is read first, whichever log
   a row is in, and however often it's repeated.
 
@@ -105,7 +106,8 @@ These are proved for every input, of a run that doesn't crash or run out of memo
 
 ### Where the proofs stop
 
-If the good detections don't outvote the false ones, good ones may be discarded in their place
+Good detections may be discarded if they don't outvote the false ones, if a false one isn't isolated,
+or if the good ones themselves need more than the top speed, as when two stations hear a fish at once
 (see NOTES.md). The proofs take the CSV library's claims as given. These are only tested:
 
 - Turning a cell's text into a time or a km, and the options into a top speed and a gap.
@@ -113,6 +115,7 @@ If the good detections don't outvote the false ones, good ones may be discarded 
 - The choice by least effort, which kept detection a reason names, and the order of detections at
   one instant.
 - Writing the histories as rows, with their speeds, notes and reasons, and the summary.
+- That a long run of isolated detections is judged promptly.
 - That the order of saving is enough when a run is killed, the disk fails or two runs overlap.
 
 src/model.tests compares both files and the summary, whole, with a model that tries every choice of
