@@ -1,4 +1,5 @@
-// These tests run the real main on a simulated machine, with the files in example/.
+// These tests run the real main on a simulated machine, first with the files in example/.
+import csv
 import server/scenarios { CommandResult, check_concurrent, read_file, run_command, write_file }
 
 const stations: [u8] = embed "../example/stations.csv"
@@ -144,5 +145,96 @@ test "whatever fails, histories are only found beside their own discards" with s
     var exit_code = 0
     simulate(() => { exit_code = run_command(example).exit_code })
     expect saved() == new or (exit_code != 0 and (saved() == earlier or saved().0 is none))
+  })
+}
+
+// A second river, with a station on each side of a dam, and two receivers at its mouth.
+const dam_stations = """
+  station,km,receiver
+  Release,0,R1
+  Bend,10,R2
+  Forebay,20,R3
+  Tailrace,20.4,R4
+  Mouth,200,R5
+  Mouth,200,R6
+
+  """
+
+// Every clock was right on the 1st of April and on the 10th of July.
+fn dam_clocks() -> Text {
+  var text = "receiver,receiver_time,true_time\n"
+  for number in 1..=6 {
+    for at in ["2026-04-01 00:00:00", "2026-07-10 00:00:00"] { text.add("R{number},{at},{at}\n") }
+  }
+
+  text
+}
+
+// Each entry is a receiver, a time of day on the 1st of May, and a tag.
+fn log_of(entries: [(Str, Str, Str)]) -> Text {
+  lines = entries.map(((receiver, at, tag)) => "{receiver},2026-05-01 {at},{tag}\n")
+  "receiver,time,tag\n{lines.join("")}"
+}
+
+fn run_at_dam(log: Str, checks: Str) -> CommandResult {
+  write_file("stations", dam_stations)
+  write_file("clocks", checks)
+  write_file("log", log)
+  run_command("{setup} --top-speed 2 log")
+}
+
+// Returns the tag, the station and any notes from each row of a saved file.
+fn outline(name: Str) -> List<Text> {
+  text = read_file("out/{name}.csv") else panic("{name} wasn't saved")
+  var reader = csv.named_reader(text, ','), found = List<Text>()
+  while reader.next() {
+    found.push(
+      ["tag", "station", "notes"].filter_map(column => reader.get(column)).join(" ").trim()
+    )
+  }
+
+  found
+}
+
+test "two stations that hear a fish by turns both stay in its history" with scenarios {
+  log = log_of([
+    ("R3", "03:00:00", "T1"),
+    ("R4", "03:01:00", "T1"),
+    ("R3", "03:02:00", "T1"),
+    ("R4", "03:03:00", "T1"),
+    ("R3", "03:04:00", "T1"),
+  ])
+  with_tool(() => {
+    expect run_at_dam(log, dam_clocks()) == CommandResult {
+      stdout: "Fish: 1\nDetections: 5 kept, 0 discarded, 0 repeated\n"
+        + "Visits: 5, with 4 marked too_fast and 0 marked outside_clock_checks\n",
+    }
+
+    expect outline("histories") == [
+      "T1 Forebay",
+      "T1 Tailrace too_fast",
+      "T1 Forebay too_fast",
+      "T1 Tailrace too_fast",
+      "T1 Forebay too_fast",
+    ]
+  })
+}
+
+test "a false detection that splits a visit doesn't take the visit with it" with scenarios {
+  log = log_of([
+    ("R2", "04:00:00", "T1"),
+    ("R5", "04:01:00", "T1"),
+    ("R2", "04:02:00", "T1"),
+    ("R3", "05:20:00", "T1"),
+    ("R3", "05:21:00", "T1"),
+  ])
+  with_tool(() => {
+    expect run_at_dam(log, dam_clocks()) == CommandResult {
+      stdout: "Fish: 1\nDetections: 4 kept, 1 discarded, 0 repeated\n"
+        + "Visits: 2, with 1 marked too_fast and 0 marked outside_clock_checks\n",
+    }
+
+    expect outline("histories") == ["T1 Bend", "T1 Forebay too_fast"]
+    expect outline("discards") == ["T1 Mouth"]
   })
 }
