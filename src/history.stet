@@ -18,6 +18,15 @@ pub spec fn History.count_of(self, detection: Detection) -> Int {
   @kept().count_of(detection) + @discards.count(discard => discard.detection == detection)
 }
 
+// Whether the detection's station has another within the gap. A repeat of it doesn't count.
+pub spec fn is_confirmed(detection: Detection, heard: [Detection], limits: Limits) -> Bool {
+  any other in heard {
+    other != detection
+      and other.station == detection.station
+      and (other.time - detection.time).abs() <= limits.visit_gap
+  }
+}
+
 // The detections may be in any order, and may be repeated.
 pub fn build(heard: [Detection], limits: Limits) -> History {
   claim result == from_track(detections.merge(heard), limits)
@@ -26,6 +35,9 @@ pub fn build(heard: [Detection], limits: Limits) -> History {
   claim every detection: Detection {
     result.count_of(detection) == if heard.has(detection) { 1 } else { 0 }
   }
+
+  // A detection is never discarded if its station heard the fish again within the gap.
+  claim every discard in result.discards { not is_confirmed(discard.detection, heard, limits) }
 
   from_track(detections.merge(copy heard), limits)
 }

@@ -98,10 +98,11 @@ fn thousandths(count: Int) -> Text { "{F64(count) / 1000.0}" }
 
 // Tries every set of detections to keep, and returns the best as a flag for each.
 fn model_choice(track: [Heard]) -> List<Bool> {
-  is_lone = List.filled_by(track.size, i => {
-    not (i > 0 and continues(track[i - 1], track[i]))
-      and not (i + 1 < track.size and continues(track[i], track[i + 1]))
-  })
+  is_lone = track.map(row => not track.any(other => {
+    other != row
+      and other.receiver.station == row.receiver.station
+      and (other.time - row.time).abs() <= 2 * tick_ms
+  }))
 
   var allowed = List<(Int, Int, Int)>()
   for set in 0..1 << track.size {
@@ -124,7 +125,7 @@ fn model_choice(track: [Heard]) -> List<Bool> {
     if is_allowed { allowed.push((dropped, effort, set)) }
   }
 
-  (_, _, best) = allowed.min() else panic("keeping only the longer visits is always allowed")
+  (_, _, best) = allowed.min() else panic("dropping every lone one is always allowed")
   List.filled_by(track.size, i => ((best >> i) & 1) == 1)
 }
 
