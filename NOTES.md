@@ -12,12 +12,6 @@
   the visit gap aren't isolated, so they outweigh any number of isolated good ones that are out of
   their reach. One false ping that two receivers at a station both hear is enough. The history has no
   note of it. The alternative is to keep both sides and mark the move `too_fast`.
-- **Should a detection elsewhere make its neighbors isolated?** Today it does, which can cost good
-  detections. If two stations are close enough to hear a fish by turns, every detection is isolated,
-  and one station's can all be discarded. And if a false detection splits a visit of two, and the
-  next move is slightly too fast, all three are discarded, though without the false one the visit
-  would stand. The alternative is to call a detection isolated only if its station heard the tag at
-  no other time within the gap. That would keep these, but also more pairs of false ones.
 - **What if an impossible move has no isolated detection at either end?** The spec only discards
   isolated ones, so both ends are kept and the visit is marked `too_fast`.
 - **Can a receiver be moved, or its clock be set back, during the season?** The spec mentions
@@ -38,7 +32,8 @@
    the time that a steady drift gives it, before order or speed is judged.
 2. The histories are the same whichever log is read first, and however often a detection is repeated.
 3. A detection is only discarded if it's isolated, and the fish couldn't have swum between it and a
-   detection that was kept. The reason names that detection.
+   detection that was kept. The reason names that detection. So none is ever discarded if its
+   station has another detection of that tag within the visit gap.
 4. No isolated detection that needs an impossible speed is left in a history, and the good
    detections on either side of it survive.
 5. No detection vanishes: each is in exactly one visit, or in the list of discards.

@@ -57,7 +57,8 @@ and `outside_clock_checks` if the row depends on a time that's only an estimate.
   keeps that check's offset. Such times are estimates.
 - **Repeats** of the same tag, receiver and time count once, so downloads may overlap.
 - **A visit** ends when the fish is heard at another station, or after a silence longer than the gap.
-- **A detection is isolated** if, before anything is discarded, it would make a visit all by itself.
+- **A detection is isolated** if, before anything is discarded, its station has no other detection of
+  that tag within the gap, whatever other stations heard in between. Exactly the gap is within it.
 - **Discards** are the fewest isolated detections that leave no impossible move to or from an
   isolated one. If there's a choice, the journey with the least effort is kept, where each move
   counts its distance times its speed. Visits are then made from what's left.
@@ -87,16 +88,18 @@ These are proved for every input, of a run that doesn't crash or run out of memo
 **Histories**
 
 - Each of a fish's detections is in exactly one visit or one discard, and visits end just as the rule says.
-- Only a detection that would be a visit all by itself is discarded, and each with a kept detection
-  that the fish couldn't have swum to or from. No smaller set of discards would keep the rules.
-- No impossible move is left with an isolated detection, or a visit of one detection, at either end.
+- A detection is never discarded if its station has another detection of that tag within the gap.
+  Each discard has a kept detection that the fish couldn't have swum to or from. No smaller set of
+  discards would keep the rules.
+- No impossible move is left with an isolated detection at either end.
 - If the good detections make a possible journey and the false ones are isolated, then all the false
   ones are discarded and all the good ones survive, as long as the good ones outvote them. That is,
-  any false detections that one fish could have made are out of reach of a longer visit, or of more
-  good detections than they number. They may come first, last or together. So if they're the only
-  false ones, one needs two good detections against it, and two together need at most three each.
-- The same is true of any number of false detections that each stand between two good ones, out of
-  reach of both.
+  any false detections that one fish could have made are out of reach of a detection that isn't
+  isolated, or of more good detections than they number. They may come first, last or together. So if
+  they're the only false ones, one needs two good detections against it, and two together need at
+  most three each.
+- The same is true of any number of isolated false detections that each stand between two good ones,
+  out of reach of both.
 
 **Saving**
 
@@ -106,9 +109,9 @@ These are proved for every input, of a run that doesn't crash or run out of memo
 
 ### Where the proofs stop
 
-Good detections may be discarded if they don't outvote the false ones, if a false one isn't isolated,
-or if the good ones themselves need more than the top speed, as when two stations hear a fish at once
-(see NOTES.md). The proofs take the CSV library's claims as given. These are only tested:
+Good detections that are isolated may be discarded if they don't outvote the false ones, if a false
+one isn't isolated, or if the good ones themselves need more than the top speed. The proofs take the
+CSV library's claims as given. These are only tested:
 
 - Turning a cell's text into a time or a km, and the options into a top speed and a gap.
 - That sound stations and clock checks are accepted, and the message for each mistake.

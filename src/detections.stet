@@ -26,13 +26,17 @@ pub spec fn are_in_order(track: [Detection]) -> Bool {
   every i in 0..track.size, j in i..track.size { track[i].time <= track[j].time }
 }
 
+pub spec fn are_distinct(track: [Detection]) -> Bool {
+  every i in 0..track.size, j in i + 1..track.size { track[i] != track[j] }
+}
+
 // Returns the detections in order of true time. Downloads often overlap, so repeats are merged, or
 // else a false detection would seem to confirm itself.
 pub fn merge(take heard: List<Detection>) -> List<Detection> {
   claim every detection in old heard { result.has(detection) }
   claim every detection in result { (old heard).has(detection) }
   claim every i in 0..result.size, j in i + 1..result.size { result[i] < result[j] }
-  claim are_in_order(result)
+  claim are_in_order(result) and are_distinct(result)
 
   heard.sort()
   heard.dedup()

@@ -1,5 +1,6 @@
 // Builds one fish's history from all that was heard of it.
 import ./detections { Detection, Limits }
+import ./isolation { is_isolated }
 import ./screening { Verdict }
 import ./survival
 import ./visits { Visit }
@@ -27,6 +28,12 @@ pub spec fn is_confirmed(detection: Detection, heard: [Detection], limits: Limit
   }
 }
 
+// Whether a move is possible, or else has a confirmed detection at both ends.
+spec fn may_stand(from: Detection, to: Detection, heard: [Detection], limits: Limits) -> Bool {
+  limits.can_swim(from, to)
+    or (is_confirmed(from, heard, limits) and is_confirmed(to, heard, limits))
+}
+
 // The detections may be in any order, and may be repeated.
 pub fn build(heard: [Detection], limits: Limits) -> History {
   claim result == from_track(detections.merge(heard), limits)
@@ -43,7 +50,7 @@ pub fn build(heard: [Detection], limits: Limits) -> History {
 }
 
 fn from_track(track: [Detection], limits: Limits) -> History {
-  proved require detections.are_in_order(track)
+  proved require detections.are_in_order(track), detections.are_distinct(track)
   claim every detection: Detection { result.count_of(detection) == track.count_of(detection) }
 
   // The visits hold just the detections that were judged fit to keep, in their order.
@@ -57,13 +64,16 @@ fn from_track(track: [Detection], limits: Limits) -> History {
     result.kept().has(discard.conflict) and not limits.can_swim(discard.detection, discard.conflict)
   }
 
-  // Only a detection that would have been a visit all by itself is discarded.
+  // Only an isolated detection is discarded, and it would have been a visit all by itself.
+  claim every discard in result.discards { not is_confirmed(discard.detection, track, limits) }
   claim every discard in result.discards {
     any visit in visits.split(track, limits) { visit.detections == [discard.detection] }
   }
 
-  // A fish is never shown making an impossible move to or from a visit of one detection.
-  claim visits.leaps_are_confirmed(result.visits, limits)
+  // A fish is never shown making an impossible move to or from an isolated detection.
+  claim every i in 1..result.visits.size {
+    may_stand(result.visits[i - 1].departure(), result.visits[i].arrival(), track, limits)
+  }
 
   // Wherever false detections fall, they're discarded and the good ones survive, if it's clear
   // which is which.
@@ -81,6 +91,7 @@ fn from_track(track: [Detection], limits: Limits) -> History {
     survival.good_detections_survive(track, is_false, limits)
   }
 
+  proof isolated_is_unconfirmed(track, limits)
   verdicts = screening.judge(track, limits)
   var kept = List<Detection>(), discards = List<Discard>()
   spec var origins = List<Int>()
@@ -115,18 +126,8 @@ fn from_track(track: [Detection], limits: Limits) -> History {
     }
   }
 
-  prove visits.has_no_lone_leap(kept, limits) by {
-    prove every i in 0..kept.size {
-      if not visits.stands_alone(track, origins[i], limits) {
-        not visits.stands_alone(kept, i, limits)
-      }
-    } by {
-      company_is_kept(origins, kept, track, verdicts, i, limits)
-    }
-
-    prove every i in 1..kept.size {
-      screening.are_consecutive(verdicts, origins[i - 1], origins[i])
-    }
+  prove every i in 1..kept.size { may_stand(kept[i - 1], kept[i], track, limits) } by {
+    prove screening.are_consecutive(verdicts, origins[i - 1], origins[i])
   }
 
   History { visits: visits.split(kept, limits), discards }

@@ -238,3 +238,26 @@ test "a false detection that splits a visit doesn't take the visit with it" with
     expect outline("discards") == ["T1 Mouth"]
   })
 }
+
+test "a station confirms a detection up to exactly the gap, but not by a repeat" with scenarios {
+  log = log_of([
+    ("R5", "00:00:00", "T1"),
+    ("R2", "04:00:00", "T1"),
+    ("R5", "04:01:00", "T1"),
+    ("R2", "05:00:00", "T1"),
+    ("R5", "00:00:00", "T2"),
+    ("R2", "04:00:00", "T2"),
+    ("R2", "04:00:00", "T2"),
+    ("R5", "04:01:00", "T2"),
+    ("R2", "05:00:00.001", "T2"),
+    ("R5", "09:00:00", "T2"),
+  ])
+  with_tool(() => {
+    expect run_at_dam(log, dam_clocks()) == CommandResult {
+      stdout: "Fish: 2\nDetections: 5 kept, 4 discarded, 1 repeated\n"
+        + "Visits: 4, with 0 marked too_fast and 0 marked outside_clock_checks\n",
+    }
+
+    expect outline("histories") == ["T1 Bend", "T2 Mouth", "T2 Mouth", "T2 Mouth"]
+  })
+}

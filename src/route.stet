@@ -6,37 +6,29 @@
 // A track is one fish's detections in order of time. A route lists the positions that it keeps,
 // between the two stops `start` and `track.size`, which stand for before and after the track.
 import ./detections { Detection, Limits, distance, interval }
-import ./visits
+import ./isolation { is_isolated }
 
 part proofs/route
 
 pub const start = -1
 
-// A detection is isolated if it would make a visit all by itself.
-pub fn is_isolated(track: [Detection], at: Int, limits: Limits) -> Bool {
-  require 0 <= at < track.size
-  claim result == visits.stands_alone(track, at, limits)
-
-  joins_previous = at > 0 and limits.is_same_visit(track[at - 1], track[at])
-  joins_next = at + 1 < track.size and limits.is_same_visit(track[at], track[at + 1])
-  not joins_previous and not joins_next
+// All that's ruled out is an impossible move between two detections, of which one is isolated.
+spec fn is_allowed(track: [Detection], from: Int, to: Int, limits: Limits) -> Bool {
+  not (0 <= from < to < track.size
+    and not limits.can_swim(track[from], track[to])
+    and (is_isolated(track, from, limits) or is_isolated(track, to, limits)))
 }
 
 // Only isolated detections can be discarded, so a move between two others has to stand.
-pub fn is_allowed(track: [Detection], from: Int, to: Int, limits: Limits) -> Bool {
+fn can_move(track: [Detection], isolated: [Bool], from: Int, to: Int, limits: Limits) -> Bool {
   require start <= from < to <= track.size
-
-  // All that's ruled out is an impossible move between two detections, of which one stands alone.
-  claim (not result)
-    == (0 <= from
-      and to < track.size
-      and not limits.can_swim(track[from], track[to])
-      and any end in [from, to] { visits.stands_alone(track, end, limits) })
+  proved require isolation.are_marked(track, isolated, limits)
+  claim result == is_allowed(track, from, to, limits)
 
   from == start
     or to == track.size
     or limits.can_swim(track[from], track[to])
-    or not (is_isolated(track, from, limits) or is_isolated(track, to, limits))
+    or not (isolated[from] or isolated[to])
 }
 
 // Whether a route may go straight from one stop to the other, and skip what's between them.
@@ -72,6 +64,8 @@ pub fn longest(track: [Detection], limits: Limits) -> List<Int> {
   proved require detections.are_in_order(track)
   claim is_longest_route(track, result, limits)
 
+  isolated = isolation.find(track, limits)
+
   // The approach to a stop is at `stop + 1`, which leaves room for the start.
   var approaches: List<Approach> = [Approach { size: 1 }]
 
@@ -83,16 +77,17 @@ pub fn longest(track: [Detection], limits: Limits) -> List<Int> {
     invariant are_ranked(track, approaches, ranks, limits)
 
     // A fish that could get here from one rank could also get here from each lower one.
-    reached = ranks.partition_point(rank => rank.any(from => is_allowed(track, from, to, limits)))
+    reached =
+      ranks.partition_point(rank => rank.any(from => can_move(track, isolated, from, to, limits)))
     proof none_is_better(track, approaches, ranks, reached, limits)
     if reached == 0 {
       approaches.push(Approach {})
       continue
     }
 
-    next = easiest_approach(track, approaches, ranks[reached - 1], limits)
+    next = easiest_approach(track, isolated, approaches, ranks[reached - 1], limits)
     approaches.push(next)
-    if to == track.size or not is_isolated(track, to, limits) {
+    if to == track.size or not isolated[to] {
       ranks = [[to]]
     } else if reached == ranks.size {
       ranks.push([to])
@@ -128,11 +123,12 @@ pub fn longest(track: [Detection], limits: Limits) -> List<Int> {
 // Returns the approach to the first stop that doesn't have one yet, by way of a stop in this rank.
 fn easiest_approach(
   track: [Detection],
+  isolated: [Bool],
   approaches: [Approach],
   rank: [Int],
   limits: Limits,
 ) -> Approach {
-  proved require approaches.size <= track.size + 1
+  proved require isolation.are_marked(track, isolated, limits), approaches.size <= track.size + 1
   proved require every from in rank {
     start <= from < approaches.size - 1 and approaches[from + 1].size > 0
   }
@@ -154,7 +150,7 @@ fn easiest_approach(
         and best.size == approaches[best.previous + 1].size + 1
     }
 
-    if not is_allowed(track, from, to, limits) { continue }
+    if not can_move(track, isolated, from, to, limits) { continue }
     before = approaches[from + 1]
     effort = before.effort + effort_of(track, from, to)
     if best.size == 0 or effort < best.effort {

@@ -2,8 +2,8 @@ import ./samples { limits, track_of }
 
 // Returns the positions that are kept. Each pair is a kilometer and a second, and 1 km takes 1,000
 // s.
-fn kept(pairs: [(Int, Int)]) -> List<Int> {
-  longest(track_of(pairs), limits).filter(stop => 0 <= stop < pairs.size)
+fn kept(pairs: [(Int, Int)], visit_gap: Int = limits.visit_gap) -> List<Int> {
+  longest(track_of(pairs), Limits { ..limits, visit_gap }).filter(stop => 0 <= stop < pairs.size)
 }
 
 test "a possible journey is kept whole, even if the fish turns around" {
@@ -27,7 +27,11 @@ test "between two journeys of the same length, the one with less swimming wins" 
 
 test "false detections may come together, or repeat between good ones" {
   expect kept([(0, 0), (50, 10), (70, 20), (1, 1000)]) == [0, 3]
-  expect kept([(0, 0), (50, 10), (0, 20), (50, 30), (0, 40)]) == [0, 2, 4]
+  expect kept([(0, 0), (50, 100), (0, 200), (50, 300), (0, 400)]) == [0, 2, 4]
+}
+
+test "false detections within the gap confirm each other, even with a good one between them" {
+  expect kept([(0, 0), (50, 10), (0, 20), (50, 30), (0, 40)]) == [0, 1, 2, 3, 4]
 }
 
 test "two false detections that agree with each other lose to three good ones" {
@@ -62,5 +66,8 @@ test "an impossible move between two longer visits stands" {
 test "a code that's heard at two distant stations for days is judged promptly" {
   var pairs: List<(Int, Int)> = [(0, 0)]
   for ping in 1..=100_000 { pairs.extend([(0, 3 * ping), (300, 3 * ping + 1)]) }
-  expect kept(pairs).map(at => pairs[at].0) == List.filled(100_001, 0)
+  expect kept(pairs).size == pairs.size
+
+  // With a gap that's shorter than its pauses, every detection is isolated.
+  expect kept(pairs, visit_gap: 2000).map(at => pairs[at].0) == List.filled(100_001, 0)
 }

@@ -1,7 +1,7 @@
 // Decides which of a fish's detections to discard, and why.
 import ./detections { Detection, Limits }
-import ./route { is_isolated, start }
-import ./visits { stands_alone }
+import ./isolation { is_isolated }
+import ./route { start }
 
 part proofs/screening
 
@@ -108,13 +108,13 @@ pub fn judge(track: [Detection], limits: Limits) -> List<Verdict> {
 // impossible move is left with an isolated detection at either end.
 pub spec fn is_remedy(track: [Detection], is_dropped: [Bool], limits: Limits) -> Bool {
   is_dropped.size == track.size
-    and (every at in 0..track.size { not is_dropped[at] or stands_alone(track, at, limits) })
+    and (every at in 0..track.size { not is_dropped[at] or is_isolated(track, at, limits) })
     and every from in 0..track.size, to in from + 1..track.size {
       if not is_dropped[from]
           and not is_dropped[to]
           and every at in from + 1..to { is_dropped[at] } {
         limits.can_swim(track[from], track[to])
-          or not (stands_alone(track, from, limits) or stands_alone(track, to, limits))
+          or not (is_isolated(track, from, limits) or is_isolated(track, to, limits))
       }
     }
 }

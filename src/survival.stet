@@ -3,8 +3,8 @@
 // Nothing but the numbers tells a false detection from a good one, so it can't always be so: a fish
 // that's heard just twice, too far apart, could have been at either place.
 import ./detections { Detection, Limits }
+import ./isolation { is_isolated }
 import ./screening { Verdict, judge }
-import ./visits { stands_alone }
 
 part proofs/survival
 
@@ -13,7 +13,7 @@ part proofs/survival
 pub spec fn is_journey(track: [Detection], is_false: [Bool], limits: Limits) -> Bool {
   is_false.size == track.size
     and detections.are_in_order(track)
-    and (every at in 0..track.size { not is_false[at] or stands_alone(track, at, limits) })
+    and (every at in 0..track.size { not is_false[at] or is_isolated(track, at, limits) })
     and are_in_reach(track, is_false.map(it => not it), limits)
 }
 
@@ -40,7 +40,8 @@ pub spec fn is_against(
     }
 }
 
-// Whether a longer visit is against the group, or else more good detections than it has members.
+// Whether a detection that isn't isolated is against the group, or else more good detections than
+// it has members.
 pub spec fn is_outvoted(
   track: [Detection],
   is_false: [Bool],
@@ -48,7 +49,7 @@ pub spec fn is_outvoted(
   limits: Limits,
 ) -> Bool {
   (any at in 0..track.size {
-    is_against(track, is_false, group, at, limits) and not stands_alone(track, at, limits)
+    is_against(track, is_false, group, at, limits) and not is_isolated(track, at, limits)
   })
     or range_list(0, track.size).count(at => is_against(track, is_false, group, at, limits))
       > group.count_of(true)
@@ -123,16 +124,16 @@ pub spec fn is_clash(
     and not limits.can_swim(track[stray], track[at])
 }
 
-// It's enough that each false detection is out of reach of a longer visit, or of more good ones
-// than there are false ones. So one that comes first or last needs two, and two that come together
-// need three.
+// It's enough that each false detection is out of reach of one that isn't isolated, or of more good
+// ones than there are false ones. So one that comes first or last needs two, and two that come
+// together need three.
 pub proof fn outnumbered_is_clear_cut(track: [Detection], is_false: [Bool], limits: Limits) {
   require is_journey(track, is_false, limits)
   require every stray in 0..track.size {
     not is_false[stray]
       or clash_count(track, is_false, stray, limits) > is_false.count_of(true)
       or any at in 0..track.size {
-        is_clash(track, is_false, stray, at, limits) and not stands_alone(track, at, limits)
+        is_clash(track, is_false, stray, at, limits) and not is_isolated(track, at, limits)
       }
   }
 

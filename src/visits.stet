@@ -22,22 +22,6 @@ pub spec fn stands_alone(track: [Detection], at: Int, limits: Limits) -> Bool {
   }
 }
 
-// Whether each impossible move in the track is between two detections that don't stand alone.
-pub spec fn has_no_lone_leap(track: [Detection], limits: Limits) -> Bool {
-  every at in 1..track.size {
-    limits.can_swim(track[at - 1], track[at])
-      or not (stands_alone(track, at - 1, limits) or stands_alone(track, at, limits))
-  }
-}
-
-// Whether each impossible move from one visit to the next is between two longer visits.
-pub spec fn leaps_are_confirmed(visits: [Visit], limits: Limits) -> Bool {
-  every i in 1..visits.size {
-    limits.can_swim(visits[i - 1].departure(), visits[i].arrival())
-      or (visits[i - 1].detections.size > 1 and visits[i].detections.size > 1)
-  }
-}
-
 // A visit ends when the fish is heard at another station, or after a silence longer than the gap.
 pub fn split(track: [Detection], limits: Limits) -> List<Visit> {
   claim result.flat_map(visit => visit.detections) == track
@@ -60,7 +44,12 @@ pub fn split(track: [Detection], limits: Limits) -> List<Visit> {
     }
   }
 
-  claim if has_no_lone_leap(track, limits) { leaps_are_confirmed(result, limits) }
+  // Each move from one visit to the next is a move in the track.
+  claim every i in 1..result.size {
+    any at in 1..track.size {
+      track[at - 1] == result[i - 1].departure() and track[at] == result[i].arrival()
+    }
+  }
 
   var visits = List<Visit>(), start = 0
   for at in 0..track.size {

@@ -1,4 +1,4 @@
-// Why discards never leave a detection standing alone that wasn't isolated before.
+// How the verdicts on a track's positions carry over to the detections of a history.
 part of history
 
 // Whether `kept` has the kept detections from before `end`, and `origins` their places in the
@@ -22,19 +22,10 @@ spec fn are_origins(
     and every at in (origins.last() else -1) + 1..end { verdicts[at] is not :kept }
 }
 
-proof fn company_is_kept(
-  origins: [Int],
-  kept: [Detection],
-  track: [Detection],
-  verdicts: [Verdict],
-  i: Int,
-  limits: Limits,
-) {
-  require are_origins(origins, kept, track, verdicts, track.size), 0 <= i < kept.size
-  require every at in 0..track.size {
-    verdicts[at] is :kept or visits.stands_alone(track, at, limits)
+// With no repeats, a detection at another position is another detection.
+proof fn isolated_is_unconfirmed(track: [Detection], limits: Limits) {
+  require detections.are_distinct(track)
+  claim every at in 0..track.size {
+    is_isolated(track, at, limits) != is_confirmed(track[at], track, limits)
   }
-
-  require not visits.stands_alone(track, origins[i], limits)
-  claim not visits.stands_alone(kept, i, limits)
 }

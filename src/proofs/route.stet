@@ -65,8 +65,8 @@ spec fn are_ranked(
   if not (start <= anchor < to <= track.size + 1) { return false }
   base = approaches[anchor + 1].size
   base > 0
-    and not visits.stands_alone(track, anchor, limits)
-    and (every at in anchor + 1..to { visits.stands_alone(track, at, limits) })
+    and not is_isolated(track, anchor, limits)
+    and (every at in anchor + 1..to { is_isolated(track, at, limits) })
     and (every i in 0..ranks.size, stop in ranks[i] {
       anchor <= stop < to and approaches[stop + 1].size == base + i
     })
