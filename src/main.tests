@@ -261,3 +261,23 @@ test "a station confirms a detection up to exactly the gap, but not by a repeat"
     expect outline("histories") == ["T1 Bend", "T2 Mouth", "T2 Mouth", "T2 Mouth"]
   })
 }
+
+test "a false pair that displaces a journey is marked disputed" with scenarios {
+  log = log_of([
+    ("R1", "00:00:00", "T1"),
+    ("R2", "03:00:00", "T1"),
+    ("R5", "04:00:00", "T1"),
+    ("R6", "04:00:00", "T1"),
+    ("R3", "06:00:00", "T1"),
+    ("R4", "08:00:00", "T1"),
+  ])
+  with_tool(() => {
+    outcome = run_at_dam(log, dam_clocks())
+    expect outline("histories") == ["T1 Mouth disputed"]
+    expect outline("discards") == ["T1 Release", "T1 Bend", "T1 Forebay", "T1 Tailrace"]
+    expect outcome == CommandResult {
+      stdout: "Fish: 1\nDetections: 2 kept, 4 discarded, 0 repeated\n"
+        + "Visits: 1, with 0 marked too_fast, 1 marked disputed and 0 marked outside_clock_checks\n",
+    }
+  })
+}
