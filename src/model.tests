@@ -129,12 +129,22 @@ fn model_choice(track: [Heard]) -> List<Bool> {
   List.filled_by(track.size, i => ((best >> i) & 1) == 1)
 }
 
-fn notes(too_fast: Bool, depends_on: [Heard]) -> Text {
-  is_estimate = depends_on.any(row => row.is_estimate)
-  "{if too_fast { "too_fast" } else { "" }} {if is_estimate { "outside_clock_checks" } else { "" }}".trim()
+fn notes(too_fast: Bool, disputed: Bool, depends_on: [Heard]) -> Text {
+  var text = ""
+  if too_fast { text.add(" too_fast") }
+  if disputed { text.add(" disputed") }
+  if depends_on.any(row => row.is_estimate) { text.add(" outside_clock_checks") }
+  text.trim()
 }
 
-fn model_visits(kept: [Heard]) -> List<Text> {
+// Goes by the words of the rows in discards.csv, as a reader would.
+fn is_disputed(visit: [Heard], discards: [Text]) -> Bool {
+  names = visit.map(row => "{row.receiver.station} at {stamp(row.time)}")
+  against = discards.count(discard => names.any(name => discard.contains(name)))
+  against >= 2 and against >= visit.size
+}
+
+fn model_visits(kept: [Heard], discards: [Text]) -> List<Text> {
   var visits = List<Text>(), first = 0
   for i, row in kept {
     if i + 1 < kept.size and continues(row, kept[i + 1]) { continue }
@@ -143,6 +153,7 @@ fn model_visits(kept: [Heard]) -> List<Text> {
     move = if first > 0 { speed(kept[first - 1], kept[first]) } else { "" }
     note = notes(
       first > 0 and is_too_fast(kept[first - 1], kept[first]),
+      is_disputed(kept[first..i + 1], discards),
       kept[max(first - 1, 0)..i + 1],  // The speed depends on when the last visit ended.
     )
 
@@ -168,7 +179,7 @@ fn model_discard(row: Heard, kept: [Heard], earlier: Int) -> Text {
 
   place = "{row.receiver.station},{row.receiver.km}"
   "{row.tag.name},{place},{stamp(row.time)},{row.receiver.name},{stamp(row.shown)},"
-    + "isolated: {reason},{notes(false, [row, conflict])}\n"
+    + "isolated: {reason},{notes(false, false, [row, conflict])}\n"
 }
 
 fn model_report(log: [Heard]) -> Report {
@@ -189,13 +200,14 @@ fn model_report(log: [Heard]) -> Report {
       }
     }
 
-    visits.append(model_visits(kept))
+    visits.append(model_visits(kept, discards.filter(row => row.starts_with("{tag.name},"))))
     if not heard.is_empty() { fish += 1 }
     kept_count += kept.size
     repeats += heard.size - track.size
   }
 
   too_fast = visits.count(visit => visit.contains("too_fast"))
+  disputed = visits.count(visit => visit.contains("disputed"))
   estimates = visits.count(visit => visit.contains("outside_clock_checks"))
   Report {
     histories: "tag,visit,station,km,arrived,departed,detections,speed_m_s,notes\n"
@@ -203,7 +215,8 @@ fn model_report(log: [Heard]) -> Report {
     discards: "tag,station,km,time,receiver,receiver_time,reason,notes\n" + discards.join(""),
     summary: "Fish: {fish}\n"
       + "Detections: {kept_count} kept, {discards.size} discarded, {repeats} repeated\n"
-      + "Visits: {visits.size}, with {too_fast} marked too_fast and {estimates} marked outside_clock_checks\n",
+      + "Visits: {visits.size}, with {too_fast} marked too_fast, {disputed} marked disputed "
+      + "and {estimates} marked outside_clock_checks\n",
   }
 }
 
