@@ -10,8 +10,8 @@
   README.md describes. If there are as many false ones, as when two at one station fall between a
   fish's only two good ones, they can be kept and the good ones discarded. And two false ones within
   the visit gap aren't isolated, so they outweigh any number of isolated good ones that are out of
-  their reach. One false ping that two receivers at a station both hear is enough. The history has no
-  note of it. The alternative is to keep both sides and mark the move `too_fast`.
+  their reach. One false ping that two receivers at a station both hear is enough. The visit is then
+  marked `disputed` if it displaced enough.
 - **What if an impossible move has no isolated detection at either end?** The spec only discards
   isolated ones, so both ends are kept and the visit is marked `too_fast`.
 - **Can a receiver be moved, or its clock be set back, during the season?** The spec mentions
@@ -38,6 +38,8 @@
    detections on either side of it survive.
 5. No detection vanishes: each is in exactly one visit, or in the list of discards.
 6. A run never overwrites one of its inputs, or leaves histories beside another run's discards.
+7. A visit is marked `disputed` exactly when the discards whose reasons name one of its detections
+   number at least two, and at least as many as its own detections.
 
 ## Other rules
 

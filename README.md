@@ -47,8 +47,18 @@ times, and a reason such as this one:
 
     isolated: 56 km from Bridge at 2026-05-11T00:00:00.000Z in 300 s needs 186.667 m/s (top speed 2 m/s)
 
-`notes` says `too_fast` if the move to a visit is impossible but has no isolated detection to blame,
-and `outside_clock_checks` if the row depends on a time that's only an estimate.
+`notes` may have these words, in this order. A discard can only have the last.
+
+- `too_fast`: the move to this visit is impossible, but has no isolated detection to blame.
+- `disputed`: the discards whose reasons name one of this visit's detections number at least two, and
+  at least as many as its own detections. The visit may be what's false, so look at those discards.
+- `outside_clock_checks`: the row depends on a time that's only an estimate.
+
+A summary is printed too:
+
+    Fish: 2
+    Detections: 7 kept, 1 discarded, 0 repeated
+    Visits: 5, with 0 marked too_fast, 0 marked disputed and 0 marked outside_clock_checks
 
 ## The rules
 
@@ -92,6 +102,7 @@ These are proved for every input, of a run that doesn't crash or run out of memo
   Each discard has a kept detection that the fish couldn't have swum to or from. No smaller set of
   discards would keep the rules.
 - No impossible move is left with an isolated detection at either end.
+- A visit is found to be `disputed` exactly when the rule above says.
 - If the good detections make a possible journey and the false ones are isolated, then all the false
   ones are discarded and all the good ones survive, as long as the good ones outvote them. That is,
   any false detections that one fish could have made are out of reach of a detection that isn't

@@ -1,5 +1,6 @@
 // Builds one fish's history from all that was heard of it.
 import ./detections { Detection, Limits }
+import ./disputes
 import ./isolation { is_isolated }
 import ./screening { Verdict }
 import ./survival
@@ -10,7 +11,11 @@ part proofs/history
 // The fish couldn't have swum between `detection` and `conflict`, which was kept.
 pub data Discard { detection: Detection, conflict: Detection }
 
-pub data History { visits: List<Visit>, discards: List<Discard> }
+pub data History {
+  visits: List<Visit>,
+  disputed: List<Bool>,  // For each visit.
+  discards: List<Discard>,
+}
 
 pub spec fn History.kept(self) -> [Detection] { @visits.flat_map(visit => visit.detections) }
 
@@ -46,12 +51,15 @@ pub fn build(heard: [Detection], limits: Limits) -> History {
   // A detection is never discarded if its station heard the fish again within the gap.
   claim every discard in result.discards { not is_confirmed(discard.detection, heard, limits) }
 
+  claim disputes.are_marked(result.visits, result.discards, result.disputed)
+
   from_track(detections.merge(copy heard), limits)
 }
 
 fn from_track(track: [Detection], limits: Limits) -> History {
   proved require detections.are_in_order(track), detections.are_distinct(track)
   claim every detection: Detection { result.count_of(detection) == track.count_of(detection) }
+  claim disputes.are_marked(result.visits, result.discards, result.disputed)
 
   // The visits hold just the detections that were judged fit to keep, in their order.
   claim result.kept() == kept_of(track, screening.judge(track, limits), track.size)
@@ -96,7 +104,7 @@ fn from_track(track: [Detection], limits: Limits) -> History {
   var kept = List<Detection>(), discards = List<Discard>()
   spec var origins = List<Int>()
   for at, detection in track {
-    invariant are_origins(origins, kept, track, verdicts, at)
+    invariant are_origins(origins, kept, track, verdicts, at) and detections.are_distinct(kept)
 
     // Each detection so far has gone to just one of the two lists.
     invariant every other: Detection {
@@ -130,7 +138,10 @@ fn from_track(track: [Detection], limits: Limits) -> History {
     prove screening.are_consecutive(verdicts, origins[i - 1], origins[i])
   }
 
-  History { visits: visits.split(kept, limits), discards }
+  prove detections.are_distinct(kept)
+  stays = visits.split(kept, limits)
+  disputed = disputes.find(stays, discards)
+  History { visits: stays, disputed, discards }
 }
 
 spec fn kept_of(track: [Detection], verdicts: [Verdict], size: Int) -> [Detection] {

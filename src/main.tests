@@ -42,7 +42,7 @@ test "the example's drift is corrected, and its false detection is discarded" wi
   with_tool(() => {
     expect run_command(example) == CommandResult {
       stdout: "Fish: 2\nDetections: 7 kept, 1 discarded, 0 repeated\n"
-        + "Visits: 5, with 0 marked too_fast and 0 marked outside_clock_checks\n",
+        + "Visits: 5, with 0 marked too_fast, 0 marked disputed and 0 marked outside_clock_checks\n",
     }
 
     expect read_file("out/histories.csv") == """
@@ -207,7 +207,7 @@ test "two stations that hear a fish by turns both stay in its history" with scen
   with_tool(() => {
     expect run_at_dam(log, dam_clocks()) == CommandResult {
       stdout: "Fish: 1\nDetections: 5 kept, 0 discarded, 0 repeated\n"
-        + "Visits: 5, with 4 marked too_fast and 0 marked outside_clock_checks\n",
+        + "Visits: 5, with 4 marked too_fast, 0 marked disputed and 0 marked outside_clock_checks\n",
     }
 
     expect outline("histories") == [
@@ -231,7 +231,7 @@ test "a false detection that splits a visit doesn't take the visit with it" with
   with_tool(() => {
     expect run_at_dam(log, dam_clocks()) == CommandResult {
       stdout: "Fish: 1\nDetections: 4 kept, 1 discarded, 0 repeated\n"
-        + "Visits: 2, with 1 marked too_fast and 0 marked outside_clock_checks\n",
+        + "Visits: 2, with 1 marked too_fast, 0 marked disputed and 0 marked outside_clock_checks\n",
     }
 
     expect outline("histories") == ["T1 Bend", "T1 Forebay too_fast"]
@@ -255,10 +255,10 @@ test "a station confirms a detection up to exactly the gap, but not by a repeat"
   with_tool(() => {
     expect run_at_dam(log, dam_clocks()) == CommandResult {
       stdout: "Fish: 2\nDetections: 5 kept, 4 discarded, 1 repeated\n"
-        + "Visits: 4, with 0 marked too_fast and 0 marked outside_clock_checks\n",
+        + "Visits: 4, with 0 marked too_fast, 1 marked disputed and 0 marked outside_clock_checks\n",
     }
 
-    expect outline("histories") == ["T1 Bend", "T2 Mouth", "T2 Mouth", "T2 Mouth"]
+    expect outline("histories") == ["T1 Bend disputed", "T2 Mouth", "T2 Mouth", "T2 Mouth"]
   })
 }
 
@@ -279,5 +279,34 @@ test "a false pair that displaces a journey is marked disputed" with scenarios {
       stdout: "Fish: 1\nDetections: 2 kept, 4 discarded, 0 repeated\n"
         + "Visits: 1, with 0 marked too_fast, 1 marked disputed and 0 marked outside_clock_checks\n",
     }
+  })
+}
+
+test "a visit may have all three notes, and a longer one isn't disputed" with scenarios {
+  log = log_of([
+    ("R1", "00:00:00", "T1"),
+    ("R1", "00:01:00", "T1"),
+    ("R2", "03:00:00", "T1"),
+    ("R5", "04:00:00", "T1"),
+    ("R5", "04:30:00", "T1"),
+    ("R3", "06:00:00", "T1"),
+    ("R2", "03:00:00", "T2"),
+    ("R5", "04:00:00", "T2"),
+    ("R5", "04:10:00", "T2"),
+    ("R5", "04:30:00", "T2"),
+    ("R3", "06:00:00", "T2"),
+  ])
+  checks = dam_clocks().replace("R5,2026-07-10 00:00:00,2026-07-10 00:00:00\n", "")
+  with_tool(() => {
+    expect run_at_dam(log, checks) == CommandResult {
+      stdout: "Fish: 2\nDetections: 7 kept, 4 discarded, 0 repeated\n"
+        + "Visits: 3, with 1 marked too_fast, 1 marked disputed and 2 marked outside_clock_checks\n",
+    }
+
+    expect outline("histories") == [
+      "T1 Release",
+      "T1 Mouth too_fast disputed outside_clock_checks",
+      "T2 Mouth outside_clock_checks",
+    ]
   })
 }

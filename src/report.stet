@@ -15,11 +15,12 @@ data Totals {
   kept: Int = 0,
   discarded: Int = 0,
   too_fast: Int = 0,
+  disputed: Int = 0,
   estimated: Int = 0,
 }
 
 // What a reader should know before trusting a row.
-data Notes { is_too_fast: Bool = false, is_estimate: Bool }
+data Notes { is_too_fast: Bool = false, is_disputed: Bool = false, is_estimate: Bool }
 
 const history_columns: List<Text> = [
   "tag", "visit", "station", "km", "arrived", "departed", "detections", "speed_m_s", "notes",
@@ -55,6 +56,7 @@ fn tabulate(river: River, all_fish: [Fish], limits: Limits) -> (Text, Text, Tota
       origin = if at > 0 { some(fish.history.visits[at - 1].departure()) } else { none }
       notes = Notes {
         is_too_fast: origin is some(from) and not limits.can_swim(from, visit.arrival()),
+        is_disputed: fish.history.disputed[at],
         is_estimate: depends_on_estimate(visit, origin),
       }
 
@@ -153,6 +155,7 @@ fn thousandths(count: Int) -> Text { Thousandths.units(count).text().without_tra
 fn Notes.text(self) -> Text {
   var words = List<Text>()
   if @is_too_fast { words.push("too_fast") }
+  if @is_disputed { words.push("disputed") }
   if @is_estimate { words.push("outside_clock_checks") }
   words.join(" ")
 }
@@ -161,14 +164,17 @@ fn Totals.add_visit(edit self, visit: Visit, notes: Notes) {
   @visits += 1
   @kept += visit.detections.size
   if notes.is_too_fast { @too_fast += 1 }
+  if notes.is_disputed { @disputed += 1 }
   if notes.is_estimate { @estimated += 1 }
 }
 
 fn Totals.summary(self, rows_read: Int) -> Text {
+  marks = "{@too_fast} marked too_fast, {@disputed} marked disputed "
+    + "and {@estimated} marked outside_clock_checks"
   """
     Fish: {@fish}
     Detections: {@kept} kept, {@discarded} discarded, {rows_read - @kept - @discarded} repeated
-    Visits: {@visits}, with {@too_fast} marked too_fast and {@estimated} marked outside_clock_checks
+    Visits: {@visits}, with {marks}
 
     """
 }

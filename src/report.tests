@@ -42,7 +42,7 @@ test "a visit has its times, and the speed since the fish left the last one" {
   ]
   expect report.summary
     == "Fish: 1\nDetections: 4 kept, 0 discarded, 1 repeated\n"
-      + "Visits: 3, with 0 marked too_fast and 1 marked outside_clock_checks\n"
+      + "Visits: 3, with 0 marked too_fast, 0 marked disputed and 1 marked outside_clock_checks\n"
 }
 
 test "an impossible move that has to stand is marked" {

@@ -44,6 +44,10 @@ pub fn split(track: [Detection], limits: Limits) -> List<Visit> {
     }
   }
 
+  claim if detections.are_distinct(track) {
+    every visit in result { detections.are_distinct(visit.detections) }
+  }
+
   // Each move from one visit to the next is a move in the track.
   claim every i in 1..result.size {
     any at in 1..track.size {
