@@ -310,3 +310,18 @@ test "a visit may have all three notes, and a longer one isn't disputed" with sc
     ]
   })
 }
+
+test "a clock check with the wrong month gets a warning, and is still used" with scenarios {
+  log = log_of([("R1", "00:00:00", "T1"), ("R2", "03:00:00", "T1"), ("R3", "06:00:00", "T1")])
+  checks = dam_clocks().replace("R2,2026-07-10 00:00:00,2026-07", "R2,2026-07-10 00:00:00,2026-08")
+  with_tool(() => {
+    expect run_at_dam(log, checks) == CommandResult {
+      stdout: "Fish: 1\nDetections: 3 kept, 0 discarded, 0 repeated\n"
+        + "Visits: 3, with 0 marked too_fast, 0 marked disputed and 0 marked outside_clock_checks\n",
+      stderr: "warning: the clock of receiver R2 lost 2678400 seconds between its checks at "
+        + "2026-04-01T00:00:00.000Z and 2026-08-10T00:00:00.000Z\n",
+    }
+
+    expect outline("histories") == ["T1 Release", "T1 Forebay", "T1 Bend"]
+  })
+}
