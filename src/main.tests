@@ -1,5 +1,6 @@
 // These tests run the real main on a simulated machine, first with the files in example/.
 import csv
+import time
 import server/scenarios { CommandResult, check_concurrent, read_file, run_command, write_file }
 
 const stations: [u8] = embed "../example/stations.csv"
@@ -324,4 +325,56 @@ test "a clock check with the wrong month gets a warning, and is still used" with
 
     expect outline("histories") == ["T1 Release", "T1 Forebay", "T1 Bend"]
   })
+}
+
+// From one check to the next, the clock of this receiver gains or loses `excess` milliseconds more
+// than it may without a warning.
+data Stretch { receiver: Receiver, hours: Hours, extra_ms: u16, is_gain: Bool, excess: Excess }
+type Receiver = Int where 1 <= it <= 3
+type Hours = Int where 1 <= it <= 10_000
+type Excess = Int where -60_000 <= it <= 1_000_000
+type Stretches = List<Stretch> where it.size <= 8
+
+fn stamp(ms: Int) -> Text { time.format_ms(Moment.from_ms(1_800_000_000_000 + ms)) }
+
+// The checks are given in reverse, each one twice, and none of the receivers heard anything.
+fn expect_warnings(stretches: [Stretch], offset: Int) {
+  var checks = List<Text>(), expected = ""
+  for receiver in 1..=3 {
+    var shown = offset, actual = 0
+    checks.push("R{receiver},{stamp(shown)},{stamp(actual)}\n")
+    for stretch in stretches.filter(it => it.receiver == receiver) {
+      span = stretch.hours * 3_600_000 + stretch.extra_ms
+      drift = 60_000 + span / 1000 + stretch.excess
+      if stretch.excess > 0 {
+        verb = if stretch.is_gain { "gained" } else { "lost" }
+        expected.add("warning: the clock of receiver R{receiver} {verb} {F64(drift) / 1000.0} ")
+        expected.add("seconds between its checks at {stamp(actual)} and {stamp(actual + span)}\n")
+      }
+
+      shown += span + if stretch.is_gain { drift } else { -drift }
+      actual += span
+      checks.push("R{receiver},{stamp(shown)},{stamp(actual)}\n")
+    }
+  }
+
+  with_tool(() => {
+    text = "receiver,receiver_time,true_time\n" + checks.reversed().join("").repeat(2)
+    outcome = run_at_dam(log_of([]), text)
+    expect outcome.stderr == expected
+    expect outcome.exit_code == 0
+  })
+}
+
+test "each pair of checks that drifts too far gets a warning, in order" (
+  stretches: Stretches,
+  offset: i32,
+) with scenarios {
+  expect_warnings(stretches, offset)
+}
+
+test "exactly the drift that's allowed gets no warning, and a millisecond more does"
+    with scenarios {
+  (extra_ms, is_gain, excess) = (each(0, 999), each(false, true), each(0, 1))
+  expect_warnings([Stretch { receiver: 1, hours: 24, extra_ms: u16(extra_ms), is_gain, excess }], 0)
 }
