@@ -17,8 +17,6 @@
 - **Can a receiver be moved, or its clock be set back, during the season?** The spec mentions
   neither, so a receiver has one station and one clock that only runs forward. Give it a new name
   from that point on.
-- **Should a clock's drift have a limit?** It has none, so a check with the wrong month is believed,
-  and can move a visit by weeks and reorder a history with no note. A limit would need a number.
 - **Should a log that looks odd be refused?** These are all valid CSV, and are read without a warning:
   - A log that's cut short inside its last tag, which makes a new fish.
   - A tag with a no-break space beside it, which also makes a new fish.
@@ -48,6 +46,7 @@
 - A row is bad unless it has a cell for each heading, even in the columns that are ignored.
 - An option that's given twice is refused, so all the clock checks have to be in one file.
 - A receiver's checks are refused unless its time and the true time both rise from each to the next.
+- Clock warnings come once the clock file is accepted, so they're given even if a log is then refused.
 - Names and tags are compared exactly, apart from ASCII spaces around them. Headings may be in any case.
 - Times are kept to the millisecond, distances to the meter, and speeds to 0.001 m/s, rounded up.
 - Exactly the top speed is possible, and a silence of exactly the gap doesn't end a visit.

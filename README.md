@@ -65,6 +65,10 @@ A summary is printed too:
 - **Clocks** are corrected first. Drift is steady from each check to the next. Before the first check
   and after the last, a clock keeps its average rate between those two, and with only one check it
   keeps that check's offset. Such times are estimates.
+- **A warning** goes to standard error if a clock gains or loses, from one check to the next, more
+  than 60 seconds plus a thousandth of the true time between them, as when a check has the wrong
+  month. There's a line for each such pair, by receiver name and then time, with both true times and
+  the seconds gained or lost. The checks are still used, and the exit code is the same.
 - **Repeats** of the same tag, receiver and time count once, so downloads may overlap.
 - **A visit** ends when the fish is heard at another station, or after a silence longer than the gap.
 - **A detection is isolated** if, before anything is discarded, its station has no other detection of
@@ -126,6 +130,7 @@ CSV library's claims as given. These are only tested:
 
 - Turning a cell's text into a time or a km, and the options into a top speed and a gap.
 - That sound stations and clock checks are accepted, and the message for each mistake.
+- The warnings about clock checks.
 - The choice by least effort, which kept detection a reason names, and the order of detections at
   one instant.
 - Writing the histories as rows, with their speeds, notes and reasons, and the summary.

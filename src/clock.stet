@@ -45,6 +45,15 @@ pub fn Clock.new(take checks: List<Check>) -> Clock {
   Clock { checks }
 }
 
+// The milliseconds that a clock gained from one check to a later one, which is negative for a loss.
+pub fn gain(from: Check, to: Check) -> Int { (to.shown - from.shown) - (to.actual - from.actual) }
+
+// Whether a clock gained or lost more than a minute plus a thousandth of the true time between two
+// checks. One of them is then probably wrong.
+pub fn is_suspect(from: Check, to: Check) -> Bool {
+  gain(from, to).abs() * 1000 > 60_000 * 1000 + (to.actual - from.actual)
+}
+
 // Whether this time is within the checks. If it isn't, its correction is only an estimate.
 pub fn Clock.covers(self, shown: Time) -> Bool {
   claim result

@@ -102,6 +102,10 @@ fn run(options: Options) -> Text {
 
   var surveyed = read(options.stations, river.read_stations)
   read(options.clocks, text => surveyed.read_clocks(text))
+
+  // These come before the logs are read, since a wrong check can be why a log is refused.
+  for warning in report.clock_warnings(surveyed) { Log.line(system.unquoted_line(warning)) }
+
   spec checked = surveyed
   var heard = Season(surveyed)
   for at, log in options.logs {

@@ -378,3 +378,15 @@ test "exactly the drift that's allowed gets no warning, and a millisecond more d
   (extra_ms, is_gain, excess) = (each(0, 999), each(false, true), each(0, 1))
   expect_warnings([Stretch { receiver: 1, hours: 24, extra_ms: u16(extra_ms), is_gain, excess }], 0)
 }
+
+test "a warning is given even if a log is then refused" with scenarios {
+  checks = "receiver,receiver_time,true_time\nR1,2026-04-01 00:00:00,2026-04-01 00:00:00\n"
+    + "R1,2026-04-02 00:00:00,2926-04-02 00:00:00\n"
+  with_tool(() => {
+    outcome = run_at_dam(log_of([("R1", "00:00:00", "T1")]), checks)
+    expect outcome.exit_code == 1
+    expect outcome.stderr.starts_with("warning: the clock of receiver R1 lost ")
+    expect outcome.stderr.lines()[1..]
+      == ["fish-passage: log:2: the clock checks put this time outside the years 0 to 9999"]
+  })
+}

@@ -1,5 +1,6 @@
-// Writes every fish's history and discards as CSV, with a summary for the terminal.
+// Writes every fish's history and discards as CSV, with a summary and warnings for the terminal.
 import csv
+import ./clock { Check }
 import ./detections { Detection, Limits, distance, interval }
 import ./history { Discard }
 import ./river { River }
@@ -45,6 +46,27 @@ pub proof fn reading_order_is_ignored(a: Season, b: Season, limits: Limits) {
   }
 
   season.same_rows_give_same_fish(a, b, limits)
+}
+
+// Returns a line for each suspect pair of clock checks, by receiver name and then by time.
+pub fn clock_warnings(river: River) -> List<Text> {
+  var warnings = List<Text>()
+  for receiver in river.receivers {
+    its_clock = receiver.clock else continue
+    for at in 1..its_clock.checks.size {
+      (from, to) = (its_clock.checks[at - 1], its_clock.checks[at])
+      if clock.is_suspect(from, to) { warnings.push(clock_warning(receiver.name, from, to)) }
+    }
+  }
+
+  warnings
+}
+
+fn clock_warning(receiver: Str, from: Check, to: Check) -> Text {
+  gain = clock.gain(from, to)
+  verb = if gain > 0 { "gained" } else { "lost" }
+  "warning: the clock of receiver {receiver} {verb} {thousandths(gain.abs())} seconds "
+    + "between its checks at {times.format(from.actual)} and {times.format(to.actual)}"
 }
 
 // Returns the histories, the discards and their totals.
