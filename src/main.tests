@@ -390,3 +390,24 @@ test "a warning is given even if a log is then refused" with scenarios {
       == ["fish-passage: log:2: the clock checks put this time outside the years 0 to 9999"]
   })
 }
+
+const line_break = "a cell has a line break in it: look for a stray quote, such as a ditto mark"
+
+test "ditto marks in a log don't hide detections" with scenarios {
+  log = "receiver,time,tag,note\nR1,2026-05-01 00:00:00,T1,high water\n"
+    + "R2,2026-05-01 03:00:00,T1,\"\nR3,2026-05-01 06:00:00,T1,\"\n"
+  with_tool(() => {
+    expect run_at_dam(log, dam_clocks()) == refusal(1, "log:3: {line_break}")
+    expect saved() == (none, none)
+  })
+}
+
+test "ditto marks in the clock file don't hide checks" with scenarios {
+  checks = "receiver,receiver_time,true_time,by\nR1,2026-04-01 00:00:00,2026-04-01 00:00:00,\"\n"
+    + "R1,2026-07-10 00:10:00,2026-07-10 00:00:00,\"\n"
+  with_tool(() => {
+    expect run_at_dam(log_of([("R1", "00:00:00", "T1")]), checks)
+      == refusal(1, "clocks:2: {line_break}")
+    expect saved() == (none, none)
+  })
+}
