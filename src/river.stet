@@ -180,6 +180,8 @@ pub fn River.read_clocks(edit self, text: Str) {
     }
   }
 
+  claim if succeeds { rows.has_one_line_rows(text) }
+
   var checks = List.filled(@receivers.size, List<Check>())
   var row = Cursor(text, ["receiver", "receiver_time", "true_time"])
   while row.next() {

@@ -38,6 +38,15 @@ pub spec fn has_columns(text: Str, columns: [Str]) -> Bool {
   }
 }
 
+// Whether each row is on one line, so that no cell can hide other rows. The headings count too.
+pub spec fn has_one_line_rows(text: Str) -> Bool {
+  every cells in table(text) { is_one_line(cells) }
+}
+
+spec fn is_one_line(cells: [List<u8>]) -> Bool {
+  every value in cells { not value.has('\n') and not value.has('\r') }
+}
+
 // What a row has under this heading, without the spaces around it. The rows count from 0.
 pub spec fn cell(text: Str, at: Int, column: Str) -> [u8] {
   cells = table(text).get(at + 1) else return []

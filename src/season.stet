@@ -56,8 +56,9 @@ pub fn Season.read_log(edit self, text: Str) {
   claim if succeeds { @logs == old @logs + [text] and @is_whole == old @is_whole }
 
   // No row is passed over, and a sound log is accepted whatever was read before it.
-  claim if succeeds { are_sound(@river, text, rows.count(text)) }
+  claim if succeeds { rows.has_one_line_rows(text) and are_sound(@river, text, rows.count(text)) }
   claim if rows.has_columns(text, ["receiver", "time", "tag"])
+      and rows.has_one_line_rows(text)
       and are_sound(@river, text, rows.count(text)) {
     succeeds
   }
