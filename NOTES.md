@@ -20,7 +20,6 @@
 - **Should a log that looks odd be refused?** These are all valid CSV, and are read without a warning:
   - A log that's cut short inside its last tag, which makes a new fish.
   - A tag with a no-break space beside it, which also makes a new fish.
-  - A lone `"` as a ditto mark in another column, which hides the rows down to the next one.
   - An earlier run's discards.csv. Its times are corrected twice, so a false detection can confirm
     itself.
 
@@ -44,6 +43,8 @@
 - One bad row stops the run before anything is saved, and the message names its file and line. That
   includes a receiver that isn't in the stations file, whether it's in a log or in a clock check.
 - A row is bad unless it has a cell for each heading, even in the columns that are ignored.
+- In a log or a clock file, a CR or an LF in any cell or heading makes a bad row. The message gives
+  the line where that row begins and suggests a stray quote, as it does for a quote that isn't closed.
 - An option that's given twice is refused, so all the clock checks have to be in one file.
 - A receiver's checks are refused unless its time and the true time both rise from each to the next.
 - Clock warnings come once the clock file is accepted, so they're given even if a log is then refused.

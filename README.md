@@ -29,6 +29,9 @@ Each input is a UTF-8 CSV file with these headings, in any order. Other columns 
 Times look like `2026-05-01 06:30:00`. They may have a fraction and an offset such as `-08:00`, and
 are in UTC without one. `km` is the distance along the river from any one point.
 
+A log or a clock file is refused if any cell has a line break in it, since a stray `"`, such as a
+ditto mark, would hide the rows down to the next one.
+
 ## What comes out
 
 The `--out` folder gets two files, sorted by tag and then by time, with times in UTC.
@@ -85,8 +88,10 @@ These are proved for every input, of a run that doesn't crash or run out of memo
 
 - Every row of every log that's named becomes a detection of its own tag, at the station and km of
   its own receiver, and timed by that receiver's checks and no others. No detection is made up.
-- A log is accepted, whatever was read before it, if it's valid CSV with its three columns, and each
-  row has a tag, a receiver with a clock check, and a time that can be read and corrected.
+- A log is accepted, whatever was read before it, if it's valid CSV with its three columns and no line
+  break in a cell, and each row has a tag, a receiver with a clock check, and a time that can be read
+  and corrected.
+- No log or clock file is accepted with a line break in any cell, even in a heading.
 - histories.csv and discards.csv are the same to the byte whichever log is read first, whichever log
   a row is in, and however often it's repeated.
 

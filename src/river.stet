@@ -49,7 +49,7 @@ pub fn read_stations(text: Str) -> River {
   }
 
   var places = Map<Text, Meters>(), moorings = Map<Text, Text>()
-  var row = Cursor(text, ["station", "km", "receiver"])
+  var row = Cursor(text, ["station", "km", "receiver"], allows_line_breaks: true)
   while row.next() {
     invariant row.source == text and row.columns == ["station", "km", "receiver"]
     invariant every at in 0..row.done {
@@ -186,6 +186,7 @@ pub fn River.read_clocks(edit self, text: Str) {
   var row = Cursor(text, ["receiver", "receiver_time", "true_time"])
   while row.next() {
     invariant row.source == text and row.columns == ["receiver", "receiver_time", "true_time"]
+    invariant not row.allows_line_breaks and rows.are_one_line(text, row.done)
     invariant checks.size == @receivers.size and every i, receiver in @receivers {
       are_checks_in(text, row.done, receiver.name, checks[i])
     }

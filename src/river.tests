@@ -16,6 +16,15 @@ test "a station may have several receivers, and the order of the rows doesn't ma
     == ["R1 1", "R2 1", "R3 0"]
 }
 
+test "the stations file may have a line break in a cell" {
+  river = read_stations("station,km,receiver,\"a\nnote\"\nWeir,1,R1,\"left\nbank\"\nBay,2,R2,\n")
+  expect river.receivers.map(receiver => receiver.name) == ["R1", "R2"]
+  expect stations("Weir,1,\"R\n1\"x") fails Problem {
+    line: 3,
+    message: "there's text after a cell's closing quote",
+  }
+}
+
 test "a distance has to be a number" {
   km = each("far", "1 km", "NaN", "inf", "1000000.001", "-1e300")
   expect stations("Weir,{km},R1") fails Problem { line: 2, .. }

@@ -39,8 +39,11 @@ pub spec fn has_columns(text: Str, columns: [Str]) -> Bool {
 }
 
 // Whether each row is on one line, so that no cell can hide other rows. The headings count too.
-pub spec fn has_one_line_rows(text: Str) -> Bool {
-  every cells in table(text) { is_one_line(cells) }
+pub spec fn has_one_line_rows(text: Str) -> Bool { are_one_line(text, count(text)) }
+
+// The same, of just the headings and the rows before `end`.
+pub spec fn are_one_line(text: Str, end: Int) -> Bool {
+  every at, cells in table(text) { at > end or is_one_line(cells) }
 }
 
 spec fn is_one_line(cells: [List<u8>]) -> Bool {
@@ -69,7 +72,8 @@ pub spec fn time_in(text: Str, at: Int, column: Str) -> Time? {
 pub type Cursor {
   pub readonly source: Str,
   pub readonly columns: [Str],
-  pub readonly done: Size,  // How many rows have been read, counting the current one.
+  pub readonly allows_line_breaks: Bool,  // Inside quoted cells.
+  pub readonly done: Size,                // How many rows have been read, counting the current one.
   reader: csv.Reader,
   width: Size,  // The number of headings.
   positions: List<Int>,
@@ -103,18 +107,26 @@ pub spec fn Cursor.is_on_row(self) -> Bool {
 }
 
 // Finds the columns by their headings, in any order and any case, and ignores the other columns.
-pub fn Cursor.new(source: Str, columns: [Str]) -> Cursor fails Problem {
+pub fn Cursor.new(source: Str, columns: [Str], allows_line_breaks: Bool = false) -> Cursor
+    fails Problem {
   require columns.size > 0
   claim if succeeds {
-    result.source == source and result.columns == columns and result.done == 0
+    result.source == source
+      and result.columns == columns
+      and result.done == 0
+      and result.allows_line_breaks == allows_line_breaks
+      and (allows_line_breaks or are_one_line(source, 0))
   }
 
-  claim if has_columns(source, columns) { succeeds }
+  claim if has_columns(source, columns) and (allows_line_breaks or has_one_line_rows(source)) {
+    succeeds
+  }
 
   // A reader that took the headings as its names would refuse two ignored columns with one name.
   var reader = csv.reader(source, ',')
-  _ = reader.next() catch e { fail problem_of(e) }
+  _ = reader.next() catch e { fail problem_of(e, reader.line, allows_line_breaks) }
   proof csv.table_splits_at_first_record(reader.row, csv.without_bom(source, true), ',')
+  if not allows_line_breaks and has_line_break(reader.row) { fail line_break_in(reader.line) }
   headings = reader.row.map(name => name.trim().lower_ascii())
   prove if columns.size > 0 and headings.size > 0 {
     table(source).size > 0 and headings.size == table(source)[0].size
@@ -133,31 +145,57 @@ pub fn Cursor.new(source: Str, columns: [Str]) -> Cursor fails Problem {
     positions.push(position_of(column, headings))
   }
 
-  Cursor { source, columns, done: 0, reader, width: headings.size, positions }
+  Cursor { source, columns, allows_line_breaks, done: 0, reader, width: headings.size, positions }
 }
 
 // Moves to the next row, or returns false if there's none.
 pub fn Cursor.next(edit self) -> Bool fails Problem {
   claim @source == old @source and @columns == old @columns
+  claim @allows_line_breaks == old @allows_line_breaks
   claim if succeeds and result {
     @done == old @done + 1 and @done <= count(@source) and @is_on_row()
   }
 
   claim if succeeds and not result { @done == old @done and @done == count(@source) }
-  claim if is_well_formed(@source) { succeeds }
+  claim if succeeds and not @allows_line_breaks and are_one_line(@source, old @done) {
+    are_one_line(@source, @done)
+  }
 
-  has_row = @reader.next() catch e { fail problem_of(e) }
+  claim if is_well_formed(@source) and (@allows_line_breaks or has_one_line_rows(@source)) {
+    succeeds
+  }
+
+  has_row = @reader.next() catch e { fail problem_of(e, @reader.line, @allows_line_breaks) }
   if not has_row { return false }
   @done += 1
-  if @reader.row.size != @width {
-    fail problem_of(csv.ParseError { line: @reader.line, kind: :wrong_cell_count })
-  }
+  if not @allows_line_breaks and has_line_break(@reader.row) { fail line_break_in(@reader.line) }
+  if @reader.row.size != @width { fail @problem("{csv.ErrorKind.wrong_cell_count.message()}") }
 
   true
 }
 
-fn problem_of(e: csv.ParseError) -> Problem {
-  Problem { line: e.line, message: "{e.kind.message()}" }
+const line_ends = ascii_set("\r\n")
+
+fn has_line_break(cells: [Text]) -> Bool {
+  cells.any(value => value.find_in(line_ends) is not none)
+}
+
+const quote_hint = "look for a stray quote, such as a ditto mark"
+
+fn line_break_in(row_line: Int) -> Problem {
+  Problem { line: row_line, message: "a cell has a line break in it: {quote_hint}" }
+}
+
+// A stray quote's cell runs on to the next quote, so the CSV may only go wrong far below the line
+// where its row began.
+fn problem_of(e: csv.ParseError, row_line: Int, allows_line_breaks: Bool) -> Problem {
+  var message = "{e.kind.message()}"
+  if not allows_line_breaks {
+    if e.line > row_line { return line_break_in(row_line) }
+    if e.kind is :unclosed_quote { message.add(": {quote_hint}") }
+  }
+
+  Problem { line: e.line, message }
 }
 
 fn position_of(column: Str, headings: [Text]) -> Int {

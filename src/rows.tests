@@ -41,3 +41,38 @@ test "a row with too few or too many cells is refused" {
     message: "a row has a different number of cells than the header",
   }
 }
+
+const sound = "a,1970-01-01 00:00:01"
+
+fn refusal_of(text: Str) -> Problem? {
+  _ = read(text) catch problem { return problem }
+  none
+}
+
+test "a line break in any cell is refused, with the line where its row begins" {
+  end = each("\n", "\r\n", "\r")
+  row = each(
+    "{sound},\"{end}{sound},\"",                // Two ditto marks.
+    "{sound},\"{end}\",1970-01-01 00:00:01,x",  // In different columns, they add cells to the row.
+    "\"a{end}\",1970-01-01 00:00:01,x",         // Trimming the tag would hide this one.
+  )
+  expect refusal_of("tag,time,note\n{sound},x\n\n{row}\n") == line_break_in(4)
+  expect refusal_of("\ntag,time,\"{end}{sound},\"\n") == line_break_in(2)
+}
+
+test "a stray quote is found where it opens, even if the CSV only goes wrong further down" {
+  below = "{sound},x\n{sound},{each("\"high, cold\"", "\",\"", "\" ")}\n"
+  expect refusal_of("tag,time,note\n\n{sound},\"\n{below}") == line_break_in(3)
+  expect refusal_of("tag,time,\"\n{below}") == line_break_in(1)
+}
+
+test "a single ditto mark is refused too" {
+  expect read("tag,time,note\n{sound},\"{each("", "\n{sound},x\n")}") fails Problem {
+    line: 2,
+    message: "a quote isn't closed: look for a stray quote, such as a ditto mark",
+  }
+}
+
+test "a quoted cell within one line may have commas and quotes" {
+  expect read("tag,time,note\r\n{sound},\"6\"\", cold\"\r\n{sound},\"\"\"\"\r\n").size == 2
+}

@@ -56,7 +56,10 @@ pub fn Season.read_log(edit self, text: Str) {
   claim if succeeds { @logs == old @logs + [text] and @is_whole == old @is_whole }
 
   // No row is passed over, and a sound log is accepted whatever was read before it.
-  claim if succeeds { rows.has_one_line_rows(text) and are_sound(@river, text, rows.count(text)) }
+  claim if succeeds {
+    rows.has_one_line_rows(text) and are_sound(@river, text, rows.count(text))
+  }
+
   claim if rows.has_columns(text, ["receiver", "time", "tag"])
       and rows.has_one_line_rows(text)
       and are_sound(@river, text, rows.count(text)) {
@@ -68,6 +71,7 @@ pub fn Season.read_log(edit self, text: Str) {
   var row = rows.Cursor(text, ["receiver", "time", "tag"])
   while row.next() {
     invariant row.source == text and row.columns == ["receiver", "time", "tag"]
+    invariant not row.allows_line_breaks and rows.are_one_line(text, row.done)
     invariant every tag: Text, other: Detection {
       is_filed(@by_tag, tag, other)
         == (is_filed(old @by_tag, tag, other) or is_logged(@river, text, row.done, tag, other))
