@@ -2,26 +2,7 @@
 
 ## Open questions about the spec
 
-- **Which of two isolated detections is the false one?** When they rule each other out, the spec
-  doesn't say. The program keeps the route with the most detections, then the one with the least
-  swimming effort, and then the one with the earlier detections. For a fish that was heard only
-  twice, that's a guess, so the discard names the detection that was kept in its place.
-- **What if false detections agree with each other?** Rule 4 needs the good ones to outvote them, as
-  README.md describes. If there are as many false ones, as when two at one station fall between a
-  fish's only two good ones, they can be kept and the good ones discarded. And two false ones within
-  the visit gap aren't isolated, so they outweigh any number of isolated good ones that are out of
-  their reach. One false ping that two receivers at a station both hear is enough. The visit is then
-  marked `disputed` if it displaced enough.
-- **What if an impossible move has no isolated detection at either end?** The spec only discards
-  isolated ones, so both ends are kept and the visit is marked `too_fast`.
-- **Can a receiver be moved, or its clock be set back, during the season?** The spec mentions
-  neither, so a receiver has one station and one clock that only runs forward. Give it a new name
-  from that point on.
-- **Should a log that looks odd be refused?** These are all valid CSV, and are read without a warning:
-  - A log that's cut short inside its last tag, which makes a new fish.
-  - A tag with a no-break space beside it, which also makes a new fish.
-  - An earlier run's discards.csv. Its times are corrected twice, so a false detection can confirm
-    itself.
+None.
 
 ## Rules that must always hold
 
@@ -32,7 +13,7 @@
    detection that was kept. The reason names that detection. So none is ever discarded if its
    station has another detection of that tag within the visit gap.
 4. No isolated detection that needs an impossible speed is left in a history, and the good
-   detections on either side of it survive.
+   detections on either side of it survive, within the limits that README.md gives.
 5. No detection vanishes: each is in exactly one visit, or in the list of discards.
 6. A run never overwrites one of its inputs, or leaves histories beside another run's discards.
 7. A visit is marked `disputed` exactly when the discards whose reasons name one of its detections

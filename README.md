@@ -14,7 +14,7 @@ which stations each fish passed and when.
 longest silence within a visit, such as `30m`, and is `1h` unless you give it.
 
 The exit code is 1 for a mistake in an input, 2 for a wrong option or a file that can't be read, and
-3 if the results can't be saved. Ten million detections take about 3 seconds and 800 MB.
+3 if the results can't be saved. Ten million detections take 3 to 4 seconds and 800 MB.
 
 ## What goes in
 
@@ -79,6 +79,24 @@ A summary is printed too:
 - **Discards** are the fewest isolated detections that leave no impossible move to or from an
   isolated one. If there's a choice, the journey with the least effort is kept, where each move
   counts its distance times its speed. Visits are then made from what's left.
+
+## Limits
+
+- **Between two lone detections that rule each other out, the choice is a guess.** The journey with
+  the most detections is kept, then the one with the least effort, and then the one with the earlier
+  detections. The discard names the detection that was kept in its place.
+- **False detections can confirm each other.** Two at one station within the gap aren't isolated,
+  even if they're one ping that two receivers heard. They stay, and outweigh any number of isolated
+  good ones that are out of their reach. Isolated false ones that agree with each other can also
+  displace good ones, if there are as many of them. `disputed` shows some of these cases, but a visit
+  that only one discard names has no such note.
+- **An impossible move stands if neither end is isolated,** and is marked `too_fast`. Two stations
+  that hear a fish by turns give a run of such visits, which may have one detection each.
+- **A receiver has one station, and one clock that only runs forward.** If it's moved or its clock is
+  reset, give it a new name from then on.
+- **There's no warning** for a log that's cut short inside its last tag, or for a no-break space
+  beside a tag. Each makes a new fish. Nor is there one for an old discards.csv that's given as a log.
+  Its times are corrected twice, so a false detection can confirm itself.
 
 ## What's proved, and what's tested
 
