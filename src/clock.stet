@@ -169,11 +169,12 @@ pub proof fn keeps_true_order(
   require lead(second.checks[j - 1], second.checks[j], moment + 1, second_shown) <= 0
   claim first.correct(first_shown) is some(a) and second.correct(second_shown) is some(b) and a < b
 
-  // Each corrected time stays on its own side of the moment.
+  // The first corrected time stays on its own side of the moment.
   if first.correct(first_shown) is some(a) {
     stays_beside_moment(first.checks[i - 1], first.checks[i], first_shown, a, moment)
   }
 
+  // So does the second.
   if second.correct(second_shown) is some(b) {
     stays_beside_moment(second.checks[j - 1], second.checks[j], second_shown, b, moment + 1)
   }

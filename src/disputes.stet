@@ -24,11 +24,7 @@ pub fn find(visits: [Visit], discards: [Discard]) -> List<Bool> {
   claim are_marked(visits, discards, result)
 
   var times_named = Map<Detection, Int>()
-  for at, discard in discards {
-    invariant is_tally(times_named, discards[..at])
-
-    times_named.increment(discard.conflict)
-  }
+  for discard in discards { times_named.increment(discard.conflict) }
 
   prove every visit in visits {
     visit.detections.sum(detection => times_named.get(detection) else 0)

@@ -134,11 +134,8 @@ fn from_track(track: [Detection], limits: Limits) -> History {
     }
   }
 
-  prove every i in 1..kept.size { may_stand(kept[i - 1], kept[i], track, limits) } by {
-    prove screening.are_consecutive(verdicts, origins[i - 1], origins[i])
-  }
+  prove every i in 1..kept.size { may_stand(kept[i - 1], kept[i], track, limits) }
 
-  prove detections.are_distinct(kept)
   stays = visits.split(kept, limits)
   disputed = disputes.find(stays, discards)
   History { visits: stays, disputed, discards }

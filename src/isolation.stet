@@ -26,7 +26,6 @@ pub fn find(track: [Detection], limits: Limits) -> List<Bool> {
 
   var isolated = List.filled(track.size, true), latest_by_station = Map<Size, Size>()
   for at, detection in track {
-    invariant isolated.size == track.size
     invariant every i in 0..track.size {
       isolated[i] == (i >= at or is_alone_before(track, i, at, limits))
     }

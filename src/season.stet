@@ -71,7 +71,6 @@ pub fn Season.read_log(edit self, text: Str) {
   var row = rows.Cursor(text, ["receiver", "time", "tag"])
   while row.next() {
     invariant row.source == text and row.columns == ["receiver", "time", "tag"]
-    invariant not row.allows_line_breaks and rows.are_one_line(text, row.done)
     invariant every tag: Text, other: Detection {
       is_filed(@by_tag, tag, other)
         == (is_filed(old @by_tag, tag, other) or is_logged(@river, text, row.done, tag, other))

@@ -96,6 +96,8 @@ pub proof fn good_detections_survive(track: [Detection], is_false: [Bool], limit
     kept_strays = range_list(0, track.size).map(at => is_false[at] and verdicts[at] is :kept)
     prove every at in 0..track.size { kept_strays[at] == (is_false[at] and verdicts[at] is :kept) }
     prove if kept_strays.has(true) { is_false_trail(track, is_false, kept_strays, limits) }
+
+    // Each good detection that's against them would have been discarded.
     prove every at in 0..track.size {
       if is_against(track, is_false, kept_strays, at, limits) { verdicts[at] is not :kept }
     }

@@ -13,15 +13,5 @@ proof fn tally_adds_up(times_named: Map<Detection, Int>, discards: [Discard], na
 
   if named.last() is some(last) {
     tally_adds_up(times_named, discards, named[..named.size - 1])
-    one_more_named(named[..named.size - 1], last, discards)
-    prove named[..named.size - 1] + [last] == named
   }
-}
-
-proof fn one_more_named(named: [Detection], next: Detection, discards: [Discard]) {
-  require not named.has(next)
-  claim count_against(named + [next], discards)
-    == count_against(named, discards) + discards.count(discard => discard.conflict == next)
-
-  if discards.size > 0 { one_more_named(named, next, discards[..discards.size - 1]) }
 }

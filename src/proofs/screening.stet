@@ -145,8 +145,6 @@ proof fn only_strays_are_skipped(
   claim every at in 0..track.size { stops.has(at) != is_false[at] }
 
   good_stops_are_a_route(track, is_false, track.size, limits)
-  good = good_stops(is_false, track.size)
-  stops_rise(track, good, track.size, limits)
   detour_falls_behind(track, is_false, stops, stops.size - 1, limits)
 }
 
