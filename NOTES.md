@@ -18,6 +18,11 @@ None.
 6. A run never overwrites one of its inputs, or leaves histories beside another run's discards.
 7. A visit is marked `disputed` exactly when the discards whose reasons name one of its detections
    number at least two, and at least as many as its own detections.
+8. If, by the corrected times, a fish never exceeds the top speed and is only heard within range, none
+   of its detections is discarded and no visit is `too_fast`.
+9. A fish's visits only run at once if their stations overlap.
+10. With every range 0, ranges change no result: no stations overlap, even at one km, no visit is
+    `enclosed`, and the summary has three lines.
 
 ## Other rules
 
@@ -32,12 +37,15 @@ None.
 - Names and tags are compared exactly, apart from ASCII spaces around them. Headings may be in any case.
 - Times are kept to the millisecond, distances to the meter, and speeds to 0.001 m/s, rounded up.
 - Exactly the top speed is possible, and a silence of exactly the gap doesn't end a visit.
-- Speed is judged between the stations themselves, with no allowance for how far a receiver hears.
+- A blank `range_m` takes the value of `--range` before it's compared with the station's other rows.
+- A range is written as an integer, so `300.0` and `3e2` are refused.
+- The summary counts enclosed visits if any station's range is above 0, even one that heard nothing.
 - Two receivers at one station that hear the same ping give two detections, so neither is isolated.
 - Detections at the same instant are ordered by km, then station name, then receiver name.
 - A discard's reason names the kept detection before it if that's out of reach, or else the one after.
-- `speed_m_s` is blank for a first visit, and for a move to another km that took no time.
-- A visit is marked `outside_clock_checks` if any of its times is an estimate, or the time that the
-  fish left the last visit is, since its speed is measured from then.
+- `speed_m_s` is blank for a first visit, a move between stations that overlap, and a move of some
+  distance that took no time. It's 0 for a return to the same station, or if two ranges just touch.
+- A visit is marked `outside_clock_checks` if any of its times is an estimate, or that of the fish's
+  last kept detection before it is, since its speed is measured from then.
 - A cell that a spreadsheet would run as a formula is written with a `'` before it.
 - A run replaces the folder's last results. If it's cut short, histories.csv may be missing.
