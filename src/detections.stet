@@ -4,6 +4,9 @@ import ./times { Time }
 // A place along the river. The range is far longer than any river, and keeps the arithmetic exact.
 pub type Meters = Int where -1_000_000_000 <= it <= 1_000_000_000
 
+// How far a station hears, in meters.
+pub type Range = Int where 0 <= it <= 100_000
+
 pub type MillimetersPerSecond = Int where it > 0
 pub type Milliseconds = Int where it >= 0
 
@@ -18,6 +21,7 @@ pub data Detection {
   receiver: Size,
   shown: Time,        // The time on the receiver's clock.
   is_estimate: Bool,  // Whether `shown` is outside the clock checks.
+  range: Range,
 }
 
 pub Detection is Ordered

@@ -2,7 +2,7 @@
 import cli
 import io
 import system
-import ./detections { Limits }
+import ./detections { Limits, Range }
 import ./report
 import ./results
 import ./river
@@ -16,15 +16,16 @@ type Logs = List<cli.File> where it.size > 0
 // Merges river receiver logs into a travel history for each tagged fish.
 data Options {
   logs: Logs,           // CSV with the columns receiver, time and tag
-  stations: cli.File,   // CSV with the columns station, km and receiver
+  stations: cli.File,   // CSV with the columns station, km, receiver and, if you like, range_m
   clocks: cli.File,     // CSV with the columns receiver, receiver_time and true_time
   top_speed: Speed,     // the fastest that a fish can travel, in meters per second
   visit_gap: Gap = 1h,  // a longer silence ends a visit
+  range: Range = 0,     // how far a station hears, unless it has a range_m
   out: cli.File,        // the folder for histories.csv and discards.csv
 }
 
 Options is cli.Cli {
-  logs as "LOG", top_speed as "--top-speed M/S", out as "--out FOLDER"
+  logs as "LOG", top_speed as "--top-speed M/S", range as "--range METERS", out as "--out FOLDER"
 }
 
 table Fault   | exit_code: u8 {
@@ -75,7 +76,7 @@ fn run(options: Options) -> Text {
       and heard.logs.size == options.logs.size
       and (every i, log in options.logs { was_read(log, heard.logs[i]) })
       and (any io.read_text(path, _) returned text {
-        path == options.stations.path() and heard.river.has_moorings(text)
+        path == options.stations.path() and heard.river.has_moorings(text, options.range)
       })
       and any io.read_text(path, _) returned text {
         path == options.clocks.path()
@@ -100,7 +101,7 @@ fn run(options: Options) -> Text {
     protect_input(file, options.out)
   }
 
-  var surveyed = read(options.stations, river.read_stations)
+  var surveyed = read(options.stations, text => river.read_stations(text, options.range))
   read(options.clocks, text => surveyed.read_clocks(text))
 
   // These come before the logs are read, since a wrong check can be why a log is refused.

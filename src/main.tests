@@ -99,6 +99,10 @@ test "a bad command line is refused" with scenarios {
     "--top-speed 0 lake",
     "--top-speed -1 lake",
     "--top-speed 2 --visit-gap=-1s lake",
+    "--top-speed 2 --range=-1 lake",
+    "--top-speed 2 --range 100001 lake",
+    "--top-speed 2 --range 1.5 lake",
+    "--top-speed 2 --range far lake",
   )
   with_tool(() => {
     expect run_command("{setup} {options}").exit_code == 2
@@ -408,6 +412,29 @@ test "ditto marks in the clock file don't hide checks" with scenarios {
   with_tool(() => {
     expect run_at_dam(log_of([("R1", "00:00:00", "T1")]), checks)
       == refusal(1, "clocks:2: {line_break}")
+    expect saved() == (none, none)
+  })
+}
+
+// The dam's stations, with these cells under range_m.
+fn dam_with_ranges(cells: [Str]) -> Text {
+  var text = "station,km,receiver,range_m\n"
+  for at, line in dam_stations.lines()[1..] { text.add("{line},{cells[at]}\n") }
+  text
+}
+
+fn run_with_range(range: Int, log: Str, moorings: Str = dam_stations) -> CommandResult {
+  write_file("stations", moorings)
+  write_file("clocks", dam_clocks())
+  write_file("log", log)
+  run_command("{setup} --top-speed 2 --range {range} log")
+}
+
+test "a row that gives its station another range is named" with scenarios {
+  moorings = dam_with_ranges(["", "", "", "", "500", ""])
+  with_tool(() => {
+    expect run_with_range(300, log_of([("R1", "00:00:00", "T1")]), moorings)
+      == refusal(1, "stations:7: station Mouth already has a different range")
     expect saved() == (none, none)
   })
 }

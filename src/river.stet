@@ -1,10 +1,10 @@
 // The stations along the river, their receivers and those receivers' clocks.
 import ./clock { Check, Clock }
-import ./detections { Detection, Meters }
+import ./detections { Detection, Meters, Range }
 import ./rows { Cursor, Problem, cell, time_in }
 import ./times { Time }
 
-pub data Station { name: Text, place: Meters }
+pub data Station { name: Text, place: Meters, range: Range }
 pub data Receiver { name: Text, station: Size, clock: Clock? }
 
 pub type River {
@@ -19,45 +19,65 @@ pub type River {
 
   claim every name, i in @receivers_by_name { i < @receivers.size and @receivers[i].name == name }
 
-// Whether this row of the stations file names the receiver, and gives its station and place.
-pub spec fn River.is_moored_by(self, receiver: Receiver, text: Str, at: Int) -> Bool {
+// Whether this row of the stations file names the receiver, and gives its station, place and range.
+pub spec fn River.is_moored_by(
+  self,
+  receiver: Receiver,
+  text: Str,
+  at: Int,
+  default_range: Range,
+) -> Bool {
   station = @stations.get(receiver.station) else return false
   receiver.name == cell(text, at, "receiver")
     and station.name == cell(text, at, "station")
     and place_in(text, at) == station.place
+    and range_in(text, at, default_range) == station.range
 }
 
 pub spec fn place_in(text: Str, at: Int) -> Meters? {
   parse_kilometers(try rows.text_in(text, at, "km"))
 }
 
+pub spec fn range_in(text: Str, at: Int, default_range: Range) -> Range? {
+  parse_range(try rows.text_in(text, at, "range_m"), default_range)
+}
+
 // Whether the river has just the receivers that are in the stations file, where it says they are.
-pub spec fn River.has_moorings(self, text: Str) -> Bool {
+pub spec fn River.has_moorings(self, text: Str, default_range: Range) -> Bool {
   (every at in 0..rows.count(text) {
-    any receiver in @receivers { @is_moored_by(receiver, text, at) }
+    any receiver in @receivers { @is_moored_by(receiver, text, at, default_range) }
   })
     and every receiver in @receivers {
-      any at in 0..rows.count(text) { @is_moored_by(receiver, text, at) }
+      any at in 0..rows.count(text) { @is_moored_by(receiver, text, at, default_range) }
     }
 }
 
 // Reads the stations file, which has a row for each receiver.
-pub fn read_stations(text: Str) -> River {
-  claim if succeeds { result.has_moorings(text) }
+pub fn read_stations(text: Str, default_range: Range = 0) -> River {
+  claim if succeeds { result.has_moorings(text, default_range) }
   claim if succeeds {
     every receiver in result.receivers { receiver.clock is none }
   }
 
-  var places = Map<Text, Meters>(), moorings = Map<Text, Text>()
-  var row = Cursor(text, ["station", "km", "receiver"], allows_line_breaks: true)
+  var places = Map<Text, Meters>(), ranges = Map<Text, Range>(), moorings = Map<Text, Text>()
+  var row = Cursor(
+    text,
+    ["station", "km", "receiver", "range_m"],
+    allows_line_breaks: true,
+    optional: ["range_m"],
+  )
   while row.next() {
-    invariant row.source == text and row.columns == ["station", "km", "receiver"]
+    invariant row.source == text and row.columns == ["station", "km", "receiver", "range_m"]
     invariant every at in 0..row.done {
-      any receiver, station in moorings { is_row(text, at, receiver, station, places) }
+      any receiver, station in moorings {
+        is_row(text, at, default_range, receiver, station, places, ranges)
+      }
     }
 
     invariant every receiver, station in moorings {
-      any at in 0..row.done { is_row(text, at, receiver, station, places) }
+      any at in 0..row.done {
+        is_row(text, at, default_range, receiver, station, places, ranges)
+      }
     }
 
     (station, km, receiver) = (row.text(0), row.text(1), row.text(2))
@@ -68,19 +88,32 @@ pub fn read_stations(text: Str) -> River {
       fail row.problem("station {station} already has a different km")
     }
 
+    range_m = row.text_or_blank(3)
+    range = parse_range(range_m, default_range) else fail row.problem(
+      "range_m should be a whole number from 0 to 100000, but is \"{range_m}\""
+    )
+
+    if ranges.get_or_insert(station, range) != range {
+      fail row.problem("station {station} already has a different range")
+    }
+
     if moorings.get_or_insert(receiver, station) != station {
       fail row.problem("receiver {receiver} is already at a different station")
     }
   }
 
-  prove every _, station in moorings { places.has(station) }
-  numbered(places, moorings)
+  prove every _, station in moorings { places.has(station) and ranges.has(station) }
+  numbered(places, ranges, moorings)
 }
 
 // Stations and receivers are numbered in order of name. The numbers break ties between detections,
 // which mustn't depend on the order of the rows.
-fn numbered(places: Map<Text, Meters>, moorings: Map<Text, Text>) -> River {
-  proved require every _, station in moorings { places.has(station) }
+fn numbered(
+  places: Map<Text, Meters>,
+  ranges: Map<Text, Range>,
+  moorings: Map<Text, Text>,
+) -> River {
+  proved require every _, station in moorings { places.has(station) and ranges.has(station) }
   claim every name, _ in moorings {
     any receiver in result.receivers { receiver.name == name }
   }
@@ -89,11 +122,12 @@ fn numbered(places: Map<Text, Meters>, moorings: Map<Text, Text>) -> River {
     station = result.stations[receiver.station]
     moorings.get(receiver.name) == station.name
       and places.get(station.name) == station.place
+      and ranges.get(station.name) == station.range
       and receiver.clock is none
   }
 
   names = places.keys().sorted()
-  stations = names.map(name => Station { name, place: places[name] })
+  stations = names.map(name => Station { name, place: places[name], range: ranges[name] })
   var receivers = List<Receiver>(), receivers_by_name = Map<Text, Size>()
   receiver_names = moorings.keys().sorted()
   for at, name in receiver_names {
@@ -124,20 +158,28 @@ fn numbered(places: Map<Text, Meters>, moorings: Map<Text, Text>) -> River {
 spec fn is_row(
   text: Str,
   at: Int,
+  default_range: Range,
   receiver: Text,
   station: Text,
   places: Map<Text, Meters>,
+  ranges: Map<Text, Range>,
 ) -> Bool {
   receiver == cell(text, at, "receiver")
     and station == cell(text, at, "station")
     and places.has(station)
     and place_in(text, at) == places.get(station)
+    and ranges.has(station)
+    and range_in(text, at, default_range) == ranges.get(station)
 }
 
 // Rounds to the nearest meter, since distances from a map often have many decimal places.
 fn parse_kilometers(text: Str) -> Meters? {
   km = try text.to_float()
   Meters.of(try (km * 1000.0).round().to_int())
+}
+
+fn parse_range(text: Str, default_range: Range) -> Range? {
+  if text.is_empty() { default_range } else { Range.of(try text.to_int()) }
 }
 
 // Whether this row of the clock checks is this check, of the receiver with this name.
@@ -170,8 +212,8 @@ pub fn River.read_clocks(edit self, text: Str) {
     @receivers[i].name == receiver.name and @receivers[i].station == receiver.station
   }
 
-  claim every stations: Text {
-    if (old self).has_moorings(stations) { @has_moorings(stations) }
+  claim every stations: Text, default_range: Range {
+    if (old self).has_moorings(stations, default_range) { @has_moorings(stations, default_range) }
   }
 
   claim if succeeds {
@@ -233,6 +275,7 @@ pub spec fn River.is_heard_by(self, name: [u8], shown: Time?, detection: Detecti
   receiver.name == name
     and detection.station == receiver.station
     and detection.place == @stations[receiver.station].place
+    and detection.range == @stations[receiver.station].range
     and shown == detection.shown
     and its_clock.correct(detection.shown) == detection.time
     and detection.is_estimate != its_clock.covers(detection.shown)
@@ -254,26 +297,29 @@ pub fn River.locate(self, row: Cursor, receiver_name: Str, shown: Time) -> Detec
     else fail row.problem("the clock checks put this time outside the years 0 to 9999")
 
   is_estimate = not its_clock.covers(shown)
-  Detection { time, place: @stations[station].place, station, receiver, shown, is_estimate }
+  (place, range) = (@stations[station].place, @stations[station].range)
+  Detection { time, place, station, receiver, shown, is_estimate, range }
 }
 
-// A detection's place and time, in terms of nothing but the files' rows. It's at the place in its
-// own receiver's row, and is timed by a steady drift between that receiver's checks on either side
-// of it.
+// A detection's place and time, in terms of nothing but the files' rows. It has the place and range
+// in its own receiver's row, and is timed by a steady drift between that receiver's checks on
+// either side of it.
 pub proof fn follows_own_rows(
   river: River,
   stations: Str,
+  default_range: Range,
   clocks: Str,
   name: Str,
   detection: Detection,
 ) {
-  require river.has_moorings(stations),
+  require river.has_moorings(stations, default_range),
     every receiver in river.receivers { receiver.is_checked_by(clocks) }
   require river.is_heard_by(name, detection.shown, detection)
   claim any at in 0..rows.count(stations) { cell(stations, at, "receiver") == name }
   claim every at in 0..rows.count(stations) {
     if cell(stations, at, "receiver") == name {
       place_in(stations, at) == detection.place
+        and range_in(stations, at, default_range) == detection.range
         and cell(stations, at, "station") == river.stations[detection.station].name
     }
   }

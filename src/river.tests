@@ -10,8 +10,10 @@ test "a station may have several receivers, and the order of the rows doesn't ma
   river = stations(
     each("Weir,12.3456,R1\nBay,-2,R3\nWeir,12.346,R2", "Bay,-2,R3\nWeir,12.346,R2\nWeir,12.346,R1")
   )
-  expect river.stations
-    == [Station { name: "Bay", place: -2000 }, Station { name: "Weir", place: 12_346 }]
+  expect river.stations == [
+    Station { name: "Bay", place: -2000, range: 0 },
+    Station { name: "Weir", place: 12_346, range: 0 },
+  ]
   expect river.receivers.map(receiver => "{receiver.name} {receiver.station}")
     == ["R1 1", "R2 1", "R3 0"]
 }
@@ -39,6 +41,36 @@ test "a station or a receiver can't be in two places" {
   expect stations("Weir,1,R1\nBay,2,R1") fails Problem {
     line: 3,
     message: "receiver R1 is already at a different station",
+  }
+}
+
+fn ranges(lines: Str) -> List<Int> {
+  read_stations("station,km,receiver,Range_M\n{lines}", 300).stations.map(it => Int(it.range))
+}
+
+test "a station has its own range, or else the default" {
+  expect ranges("A,1,R1,0\nB,2,R2, \nC,3,R3, 100000") == [0, 300, 100_000]
+  expect read_stations("station,km,receiver\nA,1,R1", 300).stations[0].range == 300
+}
+
+test "a range has to be whole meters, within the limits" {
+  range = each("-1", "100001", "1.5", "300.0", "3e2", "300 m", "99999999999999999999")
+  expect ranges("A,1,R1,\nB,2,R2,{range}") fails Problem { line: 3, .. }
+}
+
+test "a station can't have two ranges, and a blank counts as the default" {
+  expect ranges("A,1,R1,300\nA,1,R2,") == [300]
+  (first, second) = each(("500", "501"), ("500", ""), ("", "0"))
+  expect ranges("A,1,R1,{first}\nA,1,R2,{second}") fails Problem {
+    line: 3,
+    message: "station A already has a different range",
+  }
+}
+
+test "there can't be two columns of ranges" {
+  expect read_stations("station,km,receiver,range_m,range_m\nA,1,R1,1,2") fails Problem {
+    line: none,
+    message: "there's more than one column called range_m",
   }
 }
 

@@ -75,11 +75,11 @@ pub type Cursor {
   pub readonly allows_line_breaks: Bool,  // Inside quoted cells.
   pub readonly done: Size,                // How many rows have been read, counting the current one.
   reader: csv.Reader,
-  width: Size,  // The number of headings.
-  positions: List<Int>,
+  width: Size,           // The number of headings.
+  positions: List<Int>,  // -1 for an optional column that the file doesn't have.
 }
   claim @positions.size == @columns.size and every i in 0..@columns.size {
-    0 <= @positions[i] < @width and @positions[i] == position(@source, @columns[i])
+    -1 <= @positions[i] < @width and @positions[i] == position(@source, @columns[i])
   }
 
   claim @reader.has_failed() or is_after(@reader, @source, @done)
@@ -102,13 +102,19 @@ spec fn is_after(reader: csv.Reader, text: Str, done: Int) -> Bool {
 // Whether the cursor holds the cells of the last row that it counted.
 pub spec fn Cursor.is_on_row(self) -> Bool {
   @done > 0 and @reader.row.size == @width and every i in 0..@columns.size {
-    @reader.row[@positions[i]].bytes.trim() == cell(@source, @done - 1, @columns[i])
+    @positions[i] < 0
+      or @reader.row[@positions[i]].bytes.trim() == cell(@source, @done - 1, @columns[i])
   }
 }
 
 // Finds the columns by their headings, in any order and any case, and ignores the other columns.
-pub fn Cursor.new(source: Str, columns: [Str], allows_line_breaks: Bool = false) -> Cursor
-    fails Problem {
+// Those that are also in `optional` may be missing, and their cells are then blank.
+pub fn Cursor.new(
+  source: Str,
+  columns: [Str],
+  allows_line_breaks: Bool = false,
+  optional: [Str] = [],
+) -> Cursor fails Problem {
   require columns.size > 0
   claim if succeeds {
     result.source == source
@@ -139,10 +145,11 @@ pub fn Cursor.new(source: Str, columns: [Str], allows_line_breaks: Bool = false)
   var positions = List<Int>()
   for at, column in columns {
     invariant positions.size == at and every i in 0..at {
-      0 <= positions[i] < headings.size and positions[i] == position(source, columns[i])
+      -1 <= positions[i] < headings.size and positions[i] == position(source, columns[i])
     }
 
-    positions.push(position_of(column, headings))
+    is_left_out = optional.has(column) and not headings.any(heading => heading == column)
+    positions.push(if is_left_out { -1 } else { position_of(column, headings) })
   }
 
   Cursor { source, columns, allows_line_breaks, done: 0, reader, width: headings.size, positions }
@@ -216,6 +223,13 @@ pub fn Cursor.problem(self, take message: Text) -> Problem {
   Problem { line: @reader.line, message }
 }
 
+pub fn Cursor.text_or_blank(self, column: Int) -> Str {
+  require 0 <= column < @columns.size
+  claim if @is_on_row() { result == cell(@source, @done - 1, @columns[column]) }
+
+  if @positions[column] < 0 { "" } else { @reader.row[@positions[column]].trim() }
+}
+
 pub fn Cursor.text(self, column: Int) -> Str {
   require 0 <= column < @columns.size
   claim if @is_on_row() {
@@ -223,7 +237,7 @@ pub fn Cursor.text(self, column: Int) -> Str {
     if value == "" { fails } else { succeeds and result == value }
   }
 
-  value = @reader.row[@positions[column]].trim()
+  value = @text_or_blank(column)
   if value.is_empty() { fail @problem("{@columns[column]} is blank") }
   value
 }

@@ -5,9 +5,17 @@ import ./detections { Detection, Limits }
 pub const limits = Limits { top_speed: 1000, visit_gap: 100_000 }
 
 // Each station is numbered by its kilometer, and has one receiver with a perfect clock.
-pub fn heard(km: Int, second: Int) -> Detection {
+pub fn heard(km: Int, second: Int, range: Int = 0) -> Detection {
   time = second * 1000
-  Detection { time, place: km * 1000, station: km, receiver: km, shown: time, is_estimate: false }
+  Detection {
+    time,
+    place: km * 1000,
+    station: km,
+    receiver: km,
+    shown: time,
+    is_estimate: false,
+    range,
+  }
 }
 
 pub fn track_of(pairs: [(Int, Int)]) -> List<Detection> {

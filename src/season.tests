@@ -28,6 +28,7 @@ test "detections are corrected, placed and filed by tag" {
     receiver: 0,
     shown: 5500,
     is_estimate: false,
+    range: 0,
   }
 
   outside = Detection { ..inside, time: 20_000, shown: 22_000, is_estimate: true }
