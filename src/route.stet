@@ -5,7 +5,7 @@
 //
 // A track is one fish's detections in order of time. A route lists the positions that it keeps,
 // between the two stops `start` and `track.size`, which stand for before and after the track.
-import ./detections { Detection, Limits, distance, interval }
+import ./detections { Detection, Limits, Meters, Range, distance, interval }
 import ./isolation { is_isolated }
 
 part proofs/route
@@ -59,6 +59,10 @@ data Approach {
   previous: Int = start,
 }
 
+// The stops that a route can reach, in order, for each place and range. A fish can stay where it
+// is, so each stop in a lane has a longer approach than the one before.
+type Lanes = Map<(Meters, Range), List<Int>>
+
 // Of the longest routes, returns the one with the least effort, and then the earliest stops.
 pub fn longest(track: [Detection], limits: Limits) -> List<Int> {
   proved require detections.are_in_order(track)
@@ -69,32 +73,30 @@ pub fn longest(track: [Detection], limits: Limits) -> List<Int> {
   // The approach to a stop is at `stop + 1`, which leaves room for the start.
   var approaches: List<Approach> = [Approach { size: 1 }]
 
-  // The first rank has the latest stop that can't be skipped. Each later one has the stops since
-  // then whose approaches are one longer, and that's at most one stop for each place.
-  var ranks: List<List<Int>> = [[start]]
-  for to in 0..track.size + 1 {
+  // The size of the longest approach before each one.
+  var records: List<Int> = [0]
+
+  // The anchor is the latest stop that can't be skipped, and the lanes have the stops since then.
+  var anchor = start, lanes = Lanes()
+  for to in 0..track.size {
     invariant approaches.size == to + 1 and are_best(track, approaches, limits)
-    invariant are_ranked(track, approaches, ranks, limits)
+    invariant are_records(approaches, records)
+    invariant is_anchor(track, approaches, anchor, limits)
+    invariant are_lanes(track, approaches, anchor, lanes)
 
-    // A fish that could get here from one rank could also get here from each lower one.
-    reached =
-      ranks.partition_point(rank => rank.any(from => can_move(track, isolated, from, to, limits)))
-    proof none_is_better(track, approaches, ranks, reached, limits)
-    if reached == 0 {
-      approaches.push(Approach {})
-      continue
-    }
-
-    next = easiest_approach(track, isolated, approaches, ranks[reached - 1], limits)
+    next = best_approach(track, isolated, approaches, records, anchor, lanes, limits)
+    records.push(max(records[to], approaches[to].size))
     approaches.push(next)
-    if to == track.size or not isolated[to] {
-      ranks = [[to]]
-    } else if reached == ranks.size {
-      ranks.push([to])
-    } else {
-      ranks[reached].push(to)
+    if not isolated[to] {
+      anchor = to
+      if not lanes.is_empty() { lanes = Lanes() }
+    } else if next.size > 0 {
+      lanes.get_or_insert((track[to].place, track[to].range), []).push(to)
     }
   }
+
+  approaches.push(best_approach(track, isolated, approaches, records, anchor, lanes, limits))
+  prove are_best(track, approaches, limits)
 
   var stops = List.filled(approaches[track.size + 1].size, start), stop = track.size
   for i in reverse 1..stops.size {
@@ -120,45 +122,98 @@ pub fn longest(track: [Detection], limits: Limits) -> List<Int> {
   stops
 }
 
-// Returns the approach to the first stop that doesn't have one yet, by way of a stop in this rank.
-fn easiest_approach(
+// Returns the best approach to the first stop that doesn't have one yet, after weighing at most two
+// stops for each lane. It mustn't assume that a fish which can go by way of a stop can skip it.
+fn best_approach(
   track: [Detection],
   isolated: [Bool],
   approaches: [Approach],
-  rank: [Int],
+  records: [Int],
+  anchor: Int,
+  lanes: Lanes,
   limits: Limits,
 ) -> Approach {
-  proved require isolation.are_marked(track, isolated, limits), approaches.size <= track.size + 1
-  proved require every from in rank {
-    start <= from < approaches.size - 1 and approaches[from + 1].size > 0
-  }
-
-  claim if any from in rank { is_allowed(track, from, approaches.size - 1, limits) } {
-    rank.has(result.previous)
-      and is_allowed(track, result.previous, approaches.size - 1, limits)
-      and result.size == approaches[result.previous + 1].size + 1
-  }
+  proved require detections.are_in_order(track), isolation.are_marked(track, isolated, limits)
+  proved require are_best(track, approaches, limits), are_records(approaches, records)
+  proved require is_anchor(track, approaches, anchor, limits),
+    are_lanes(track, approaches, anchor, lanes)
+  claim is_best(track, approaches, approaches.size - 1, result, limits)
 
   to = approaches.size - 1
-  var best = Approach {}
-  for at, from in rank {
-    invariant if best.size == 0 {
-      every i in 0..at { not is_allowed(track, rank[i], to, limits) }
-    } else {
-      rank.has(best.previous)
-        and is_allowed(track, best.previous, to, limits)
-        and best.size == approaches[best.previous + 1].size + 1
+  var best = improved(track, isolated, approaches, Approach {}, anchor, limits)
+
+  // On an ordinary journey the last few stops settle it, however many stations there are.
+  for from in reverse max(anchor + 1, to - lanes.size)..to {
+    invariant is_real(track, approaches, to, best, limits)
+    invariant is_no_worse(track, approaches, anchor, to, best, limits)
+    invariant every stop in from..to { is_no_worse(track, approaches, stop, to, best, limits) }
+
+    best = improved(track, isolated, approaches, best, from, limits)
+    if best.size > records[from + 1] + 1 { return best }
+  }
+
+  for _, lane in lanes {
+    invariant is_real(track, approaches, to, best, limits)
+    invariant is_no_worse(track, approaches, anchor, to, best, limits)
+    invariant every key, stops in lanes {
+      _rest.has(key)
+        or every stop in stops { is_no_worse(track, approaches, stop, to, best, limits) }
     }
 
-    if not can_move(track, isolated, from, to, limits) { continue }
-    before = approaches[from + 1]
-    effort = before.effort + effort_of(track, from, to)
-    if best.size == 0 or effort < best.effort {
-      best = Approach { size: before.size + 1, effort, previous: from }
-    }
+    best = improved_by_lane(track, isolated, approaches, best, lane, limits)
   }
 
   best
+}
+
+// Only the lane's last stop that's in reach can give a longest approach.
+fn improved_by_lane(
+  track: [Detection],
+  isolated: [Bool],
+  approaches: [Approach],
+  best: Approach,
+  lane: [Int],
+  limits: Limits,
+) -> Approach {
+  proved require detections.are_in_order(track), isolation.are_marked(track, isolated, limits)
+  proved require are_best(track, approaches, limits), is_lane(track, approaches, lane)
+  proved require every at in lane[0]..approaches.size - 1 { is_isolated(track, at, limits) }
+  proved require is_real(track, approaches, approaches.size - 1, best, limits)
+  claim is_real(track, approaches, approaches.size - 1, result, limits) and result.size >= best.size
+  claim every stop in lane {
+    is_no_worse(track, approaches, stop, approaches.size - 1, result, limits)
+  }
+
+  proof lane_is_ordered(track, approaches, lane, limits)
+  if approaches[lane[lane.size - 1] + 1].size + 1 < best.size { return best }
+  reached =
+    lane.partition_point(from => can_move(track, isolated, from, approaches.size - 1, limits))
+  if reached == 0 { return best }
+  improved(track, isolated, approaches, best, lane[reached - 1], limits)
+}
+
+// Returns the approach to the next stop by way of `from`, if there's one that's better than `best`.
+fn improved(
+  track: [Detection],
+  isolated: [Bool],
+  approaches: [Approach],
+  best: Approach,
+  from: Int,
+  limits: Limits,
+) -> Approach {
+  proved require isolation.are_marked(track, isolated, limits),
+    start <= from < approaches.size - 1 <= track.size
+  proved require every at in from + 1..approaches.size - 1 { is_isolated(track, at, limits) }
+  proved require is_real(track, approaches, approaches.size - 1, best, limits)
+  claim is_real(track, approaches, approaches.size - 1, result, limits) and result.size >= best.size
+  claim is_no_worse(track, approaches, from, approaches.size - 1, result, limits)
+
+  (before, to) = (approaches[from + 1], approaches.size - 1)
+  if before.size <= 0 or before.size + 1 < best.size { return best }
+  if not can_move(track, isolated, from, to, limits) { return best }
+  (size, effort) = (before.size + 1, before.effort + effort_of(track, from, to))
+  is_better = size > best.size or (effort, from) < (best.effort, best.previous)
+  if is_better { Approach { size, effort, previous: from } } else { best }
 }
 
 // Distance times speed. Its total is least for a fish that swims steadily and makes no detours.

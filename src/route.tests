@@ -71,3 +71,9 @@ test "a code that's heard at two distant stations for days is judged promptly" {
   // With a gap that's shorter than its pauses, every detection is isolated.
   expect kept(pairs, visit_gap: 2000).map(at => pairs[at].0) == List.filled(100_001, 0)
 }
+
+// Weighing every station for each detection would exceed a test's limit on steps.
+test "a journey past very many stations is judged promptly" {
+  pairs = List.filled_by(100_000, km => (km, 1000 * km))
+  expect kept(pairs).size == pairs.size
+}

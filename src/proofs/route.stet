@@ -52,81 +52,58 @@ spec fn is_no_worse(
   }
 }
 
-// Whether the ranks list each stop that has a route, from the latest that can't be skipped, by how
-// much longer its approach is than that one's.
-spec fn are_ranked(
-  track: [Detection],
-  approaches: [Approach],
-  ranks: [List<Int>],
-  limits: Limits,
-) -> Bool {
-  if ranks.size == 0 or ranks[0].size == 0 { return false }
-  (anchor, to) = (ranks[0][0], approaches.size - 1)
-  if not (start <= anchor < to <= track.size + 1) { return false }
-  base = approaches[anchor + 1].size
-  base > 0
+spec fn are_records(approaches: [Approach], records: [Int]) -> Bool {
+  records.size == approaches.size
+    and every i in 0..records.size, j in 0..i { approaches[j].size <= records[i] }
+}
+
+spec fn is_anchor(track: [Detection], approaches: [Approach], anchor: Int, limits: Limits) -> Bool {
+  start <= anchor < approaches.size - 1 <= track.size
+    and approaches[anchor + 1].size > 0
     and not is_isolated(track, anchor, limits)
-    and (every at in anchor + 1..to { is_isolated(track, at, limits) })
-    and (every i in 0..ranks.size, stop in ranks[i] {
-      anchor <= stop < to and approaches[stop + 1].size == base + i
+    and every at in anchor + 1..approaches.size - 1 { is_isolated(track, at, limits) }
+}
+
+spec fn is_lane(track: [Detection], approaches: [Approach], lane: [Int]) -> Bool {
+  lane.size > 0
+    and (every stop in lane {
+      0 <= stop < approaches.size - 1 <= track.size and approaches[stop + 1].size > 0
     })
-    and every stop in anchor..to {
-      size = approaches[stop + 1].size
-      size == 0 or (0 <= size - base < ranks.size and ranks[size - base].has(stop))
+    and (every stop in lane {
+      track[stop].place == track[lane[0]].place and track[stop].range == track[lane[0]].range
+    })
+    and every i in 0..lane.size, j in 0..i { lane[j] < lane[i] }
+}
+
+// Whether the lanes list just the stops after the anchor that have a route.
+spec fn are_lanes(track: [Detection], approaches: [Approach], anchor: Int, lanes: Lanes) -> Bool {
+  start <= anchor < approaches.size - 1 <= track.size
+    and (every key, lane in lanes {
+      is_lane(track, approaches, lane)
+        and anchor < lane[0]
+        and key == (track[lane[0]].place, track[lane[0]].range)
+    })
+    and every stop in anchor + 1..approaches.size - 1 {
+      approaches[stop + 1].size <= 0
+        or (lanes.get((track[stop].place, track[stop].range)) is some(lane) and lane.has(stop))
     }
 }
 
-// A route to the next stop from a higher rank could skip its last stops, and come from this one.
-proof fn lower_rank_is_in_reach(
-  track: [Detection],
-  approaches: [Approach],
-  ranks: [List<Int>],
-  from: Int,
-  rank: Int,
-  limits: Limits,
-) {
-  require detections.are_in_order(track), are_best(track, approaches, limits)
-  require are_ranked(track, approaches, ranks, limits)
-  require is_leg(track, from, approaches.size - 1, limits)
-  require 0 <= rank <= approaches[from + 1].size - approaches[ranks[0][0] + 1].size
-  claim rank < ranks.size
-    and any stop in ranks[rank] { is_leg(track, stop, approaches.size - 1, limits) }
-
-  decreases from + 1
-
-  (anchor, to) = (ranks[0][0], approaches.size - 1)
-  if rank < approaches[from + 1].size - approaches[anchor + 1].size {
-    previous = approaches[from + 1].previous
-
-    // The fish could have passed `from` unheard.
-    if previous != start and to != track.size {
-      detections.reach_carries_on(track[previous], track[from], track[to], limits)
-    }
-
-    lower_rank_is_in_reach(track, approaches, ranks, previous, rank, limits)
-  }
-}
-
-// If one rank is out of reach of the next stop, so is every higher one.
-proof fn none_is_better(
-  track: [Detection],
-  approaches: [Approach],
-  ranks: [List<Int>],
-  rank: Int,
-  limits: Limits,
-) {
-  require detections.are_in_order(track), are_best(track, approaches, limits)
-  require are_ranked(track, approaches, ranks, limits), 0 <= rank <= ranks.size
-  require rank == ranks.size
-    or every stop in ranks[rank] { not is_leg(track, stop, approaches.size - 1, limits) }
-
-  claim every from in start..approaches.size - 1 {
-    if is_leg(track, from, approaches.size - 1, limits) {
-      approaches[from + 1].size < approaches[ranks[0][0] + 1].size + rank
-    }
+// An earlier stop in a lane has a shorter approach, and more time to get to the next stop.
+proof fn lane_is_ordered(track: [Detection], approaches: [Approach], lane: [Int], limits: Limits) {
+  require detections.are_in_order(track),
+    are_best(track, approaches, limits),
+    is_lane(track, approaches, lane)
+  require every at in lane[0]..approaches.size - 1 { is_isolated(track, at, limits) }
+  claim every i in 0..lane.size, j in 0..i {
+    approaches[lane[j] + 1].size < approaches[lane[i] + 1].size
   } by {
-    if approaches[from + 1].size >= approaches[ranks[0][0] + 1].size + rank {
-      lower_rank_is_in_reach(track, approaches, ranks, from, rank, limits)
+    prove is_leg(track, lane[j], lane[i], limits)
+  }
+
+  claim every i in 0..lane.size, j in 0..i {
+    if is_allowed(track, lane[i], approaches.size - 1, limits) {
+      is_allowed(track, lane[j], approaches.size - 1, limits)
     }
   }
 }
