@@ -47,20 +47,28 @@ pub fn merge(take heard: List<Detection>) -> List<Detection> {
   heard
 }
 
-pub fn distance(a: Detection, b: Detection) -> Int { (a.place - b.place).abs() }
+// The least that a fish has to swim to be heard at both stations.
+pub fn distance(a: Detection, b: Detection) -> Int {
+  max((a.place - b.place).abs() - a.range - b.range, 0)
+}
+
 pub fn interval(a: Detection, b: Detection) -> Int { (a.time - b.time).abs() }
 
 // Whether one fish could have been at both. Exactly the top speed is possible.
 pub fn Limits.can_swim(self, a: Detection, b: Detection) -> Bool {
   // Both sides are in micrometers.
-  claim result == ((a.place - b.place).abs() * 1_000_000 <= (a.time - b.time).abs() * @top_speed)
+  claim result
+    == (((a.place - b.place).abs() - a.range - b.range) * 1_000_000
+      <= (a.time - b.time).abs() * @top_speed)
 
   i128(distance(a, b)) * 1_000_000 <= i128(interval(a, b)) * @top_speed
 }
 
-// A fish that can swim from `a` to `b` and on to `c` can swim straight there.
+// A fish that can swim from `a` to `b` and on to `c` can swim straight there, unless `b` has a
+// range. It may then have been heard from either end of that.
 pub proof fn reach_carries_on(a: Detection, b: Detection, c: Detection, limits: Limits) {
   require a.time <= b.time <= c.time, limits.can_swim(a, b), limits.can_swim(b, c)
+  require b.range == 0
   claim limits.can_swim(a, c)
 }
 

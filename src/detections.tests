@@ -19,3 +19,9 @@ test "a fish can't be in two places at once" {
   expect limits.can_swim(heard(1, 5), heard(1, 5))
   expect not limits.can_swim(heard(1, 5), heard(2, 5))
 }
+
+test "the distance leaves out both ranges, and is never below 0" {
+  expect distance(heard(0, 0, range: 100), heard(10, 0, range: 300)) == 9600
+  expect distance(heard(10, 0, range: 300), heard(0, 0, range: 100)) == 9600
+  expect distance(heard(0, 0, range: 600), heard(1, 0, range: 600)) == 0
+}

@@ -34,11 +34,12 @@ test "a long track is judged promptly, whatever its rhythm" (
   opening: Opening,
   rhythm: Rhythm,
   are_all_isolated: Bool,
+  has_ranges: Bool,
 ) {
   var track = List<Detection>(), second = 0
   for beat in opening + List.filled_by(100_000, at => rhythm[at % rhythm.size]) {
     second += beat.pause
-    track.push(heard(beat.place.km, second))
+    track.push(heard(beat.place.km, second, range: if has_ranges { 600 } else { 0 }))
   }
 
   history = build(track, if are_all_isolated { Limits { ..limits, visit_gap: 0 } } else { limits })

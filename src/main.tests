@@ -438,3 +438,23 @@ test "a row that gives its station another range is named" with scenarios {
     expect saved() == (none, none)
   })
 }
+
+test "a fish only has to swim from one station's range to the next one's" with scenarios {
+  log = log_of([
+    ("R1", "00:00:00", "T1"),
+    ("R1", "00:10:00", "T1"),
+    ("R2", "01:30:00", "T1"),
+    ("R1", "00:00:00", "T2"),
+    ("R1", "00:10:00", "T2"),
+    ("R2", "01:29:59.999", "T2"),
+  ])
+  with_tool(() => {
+    outcome = run_with_range(300, log, dam_with_ranges(["100", "", "", "", "", ""]))
+    expect outcome.stdout.contains("5 kept, 1 discarded")
+    expect outline("histories") == ["T1 Release", "T1 Bend", "T2 Release"]
+    expect read_file("out/discards.csv")
+      == "tag,station,km,time,receiver,receiver_time,reason,notes\n"
+        + "T2,Bend,10,2026-05-01T01:29:59.999Z,R2,2026-05-01T01:29:59.999Z,isolated: 9.6 km from "
+        + "Release at 2026-05-01T00:10:00.000Z in 4799.999 s needs 2.001 m/s (top speed 2 m/s),\n"
+  })
+}

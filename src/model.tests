@@ -21,13 +21,39 @@ table Receiver | station: Str | km: Int {
   lake         | "Lake"       | 6
 }
 
+// Between them, these make stations stand apart, just touch, overlap, and hear past one another.
+table Hearing | range: Int {
+  point       | 0
+  short       | 250
+  half        | 500
+  over_half   | 501
+  whole       | 1000
+  long        | 2500
+  vast        | 4000
+}
+
+// A station's is at the position of its first receiver.
+type Ranges = [Hearing; 6]
+const no_ranges: Ranges = [Hearing.point; 6]
+
+fn range_of(receiver: Receiver, ranges: Ranges) -> Int {
+  ranges[Int(if receiver is :left_two { Receiver.left_one } else { receiver })].range
+}
+
 type Tag = a | b
 type Tick = Int where 0 <= it <= 20
 data Ping { tag: Tag, tick: Tick, receiver: Receiver }
 type Pings = List<Ping> where it.size <= 10
 
 // A row of a log, with its true time. Times are in milliseconds since the start of the season.
-data Heard { tag: Tag, receiver: Receiver, shown: Int, time: Int, is_estimate: Bool = false }
+data Heard {
+  tag: Tag,
+  receiver: Receiver,
+  range: Int,
+  shown: Int,
+  time: Int,
+  is_estimate: Bool = false,
+}
 
 fn stamp(ms: Int) -> Text { time.format_ms(Moment.from_ms(1_800_000_000_000 + ms)) }
 
@@ -39,18 +65,21 @@ fn Drift.shown(self, tick: Int) -> Int {
   tick * tick_ms + (Int(@offset) + gained) * 1000
 }
 
-fn hear(pings: [Ping], drifts: [Drift; 6]) -> List<Heard> {
+fn hear(pings: [Ping], drifts: [Drift; 6], ranges: Ranges) -> List<Heard> {
   pings.map(ping => Heard {
     tag: ping.tag,
     receiver: ping.receiver,
+    range: range_of(ping.receiver, ranges),
     shown: drifts[Int(ping.receiver)].shown(ping.tick),
     time: ping.tick * tick_ms,
   })
 }
 
-fn stations_file() -> Text {
-  lines = Receiver.all.map(receiver => "{receiver.station},{receiver.km},{receiver.name}\n")
-  "station,km,receiver\n{lines.join("")}"
+fn stations_file(ranges: Ranges) -> Text {
+  lines = Receiver.all.map(
+    receiver => "{receiver.station},{receiver.km},{receiver.name},{range_of(receiver, ranges)}\n"
+  )
+  "station,km,receiver,range_m\n{lines.join("")}"
 }
 
 fn log_file(log: [Heard]) -> Text {
@@ -58,7 +87,7 @@ fn log_file(log: [Heard]) -> Text {
   "receiver,time,tag\n{lines.join("")}"
 }
 
-fn input_files(pings: [Ping], drifts: [Drift; 6]) -> [Text; 3] {
+fn input_files(pings: [Ping], drifts: [Drift; 6], ranges: Ranges) -> [Text; 3] {
   var clocks = "receiver,receiver_time,true_time\n"
   for receiver in Receiver.all {
     for tick in [20, 0, 10] {
@@ -67,7 +96,7 @@ fn input_files(pings: [Ping], drifts: [Drift; 6]) -> [Text; 3] {
     }
   }
 
-  [stations_file(), clocks, log_file(hear(pings, drifts))]
+  [stations_file(ranges), clocks, log_file(hear(pings, drifts, ranges))]
 }
 
 // The files are the stations, the clock checks and then the logs.
@@ -79,7 +108,8 @@ fn report_of(files: [Text]) -> Report {
   report.write(heard, limits)
 }
 
-fn meters(a: Heard, b: Heard) -> Int { 1000 * (a.receiver.km - b.receiver.km).abs() }
+fn apart(a: Heard, b: Heard) -> Int { 1000 * (a.receiver.km - b.receiver.km).abs() }
+fn meters(a: Heard, b: Heard) -> Int { max(apart(a, b) - (a.range + b.range), 0) }
 
 // In each of these, `a` is the earlier.
 fn continues(a: Heard, b: Heard) -> Bool {
@@ -169,7 +199,8 @@ fn model_discard(row: Heard, kept: [Heard], earlier: Int) -> Text {
   is_too_soon = earlier > 0 and is_too_fast(kept[earlier - 1], row)
   conflict = kept[if is_too_soon { earlier - 1 } else { earlier }]
   (from, to, direction) = if is_too_soon { (conflict, row, "from") } else { (row, conflict, "to") }
-  (km, other) = (meters(from, to) / 1000, "{conflict.receiver.station} at {stamp(conflict.time)}")
+  (km, other) =
+    (thousandths(meters(from, to)), "{conflict.receiver.station} at {stamp(conflict.time)}")
   reason = if from.time == to.time {
     "the fish was {km} km away at the same instant ({other})"
   } else {
@@ -221,10 +252,15 @@ fn model_report(log: [Heard]) -> Report {
 }
 
 // The model knows the true times, while the program is given drifting clocks.
-test "the report matches the model, however the clocks drift" (pings: Pings, drifts: [Drift; 6]) {
-  actual = report_of(input_files(pings, drifts))
-  expect actual == model_report(hear(pings, drifts))
-  expect report_of(input_files(pings.reversed(), drifts)) == actual
+test "the report matches the model, however the clocks drift" (
+  pings: Pings,
+  drifts: [Drift; 6],
+  drawn: Ranges,
+) {
+  ranges = each(no_ranges, drawn)
+  actual = report_of(input_files(pings, drifts, ranges))
+  expect actual == model_report(hear(pings, drifts, ranges))
+  expect report_of(input_files(pings.reversed(), drifts, ranges)) == actual
 }
 
 // At this tick by the receiver's clock, the true time was `error` milliseconds later. A drift
@@ -243,7 +279,7 @@ fn distinct(checks: [Check]) -> List<Check> {
   sorted
 }
 
-fn model_correct(loose: LoosePing, checks: [Check]) -> Heard {
+fn model_correct(loose: LoosePing, checks: [Check], ranges: Ranges) -> Heard {
   shown = loose.ping.tick * tick_ms + loose.delay
   before = checks.filter(check => check.tick * tick_ms <= shown)
   after = checks.filter(check => check.tick * tick_ms >= shown)
@@ -261,6 +297,7 @@ fn model_correct(loose: LoosePing, checks: [Check]) -> Heard {
   Heard {
     tag: loose.ping.tag,
     receiver: loose.ping.receiver,
+    range: range_of(loose.ping.receiver, ranges),
     shown,
     time: shown + from.error + rounded,
     is_estimate,
@@ -272,7 +309,9 @@ test "the report matches the model, wherever the checks fall and however the log
   checks: [Checks; 6],
   cut: u8,
   overlap: u8,
+  drawn: Ranges,
 ) {
+  ranges = each(no_ranges, drawn)
   var clocks = "receiver,receiver_time,true_time\n"
   for receiver in Receiver.all {
     for check in distinct(checks[Int(receiver)]).reversed() {
@@ -281,12 +320,13 @@ test "the report matches the model, wherever the checks fall and however the log
     }
   }
 
-  heard = pings.map(loose => model_correct(loose, distinct(checks[Int(loose.ping.receiver)])))
+  heard =
+    pings.map(loose => model_correct(loose, distinct(checks[Int(loose.ping.receiver)]), ranges))
   at = Int(cut) % (heard.size + 1)
   (first, second) = (heard.first_items(at + Int(overlap) % 3), heard[at..])
   expected = model_report(first + second)
-  expect report_of([stations_file(), clocks, log_file(first), log_file(second)]) == expected
-  expect report_of([stations_file(), clocks, log_file(second), log_file(first)]) == expected
+  expect report_of([stations_file(ranges), clocks, log_file(first), log_file(second)]) == expected
+  expect report_of([stations_file(ranges), clocks, log_file(second), log_file(first)]) == expected
 }
 
 type File = Int where 0 <= it < 3
@@ -294,11 +334,12 @@ type File = Int where 0 <= it < 3
 test "a damaged input is read or refused, but never panics" (
   pings: Pings,
   drifts: [Drift; 6],
+  ranges: Ranges,
   file: File,
   position: u16,
   new_byte: u8?,
 ) {
-  var files = input_files(pings, drifts), bytes = copy files[file].bytes
+  var files = input_files(pings, drifts, ranges), bytes = copy files[file].bytes
   at = Int(position) % bytes.size
   if new_byte is some(byte) { bytes[at] = byte } else { bytes.truncate(at) }
   files[file] = bytes.utf8_lossy()

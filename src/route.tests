@@ -1,4 +1,4 @@
-import ./samples { limits, track_of }
+import ./samples { heard, limits, track_of }
 
 // Returns the positions that are kept. Each pair is a kilometer and a second, and 1 km takes 1,000
 // s.
@@ -76,4 +76,9 @@ test "a code that's heard at two distant stations for days is judged promptly" {
 test "a journey past very many stations is judged promptly" {
   pairs = List.filled_by(100_000, km => (km, 1000 * km))
   expect kept(pairs).size == pairs.size
+}
+
+test "a detection can link two that are out of each other's reach" {
+  track = [heard(0, 0), heard(0, 200), heard(0, 400), heard(5, 410, range: 5000), heard(10, 420)]
+  expect longest(track, limits) == [start, 0, 1, 2, 3, 4, 5]
 }

@@ -24,7 +24,40 @@ pub spec fn are_in_reach(track: [Detection], is_chosen: [Bool], limits: Limits) 
   }
 }
 
-// Whether this is a good detection that's out of reach of one in the group.
+// Whether possible moves lead from one detection to a later one, either straight or by way of some
+// in between.
+pub spec fn leads_to(track: [Detection], from: Int, to: Int, limits: Limits) -> Bool {
+  decreases to
+
+  0 <= from <= to < track.size
+    and (limits.can_swim(track[from], track[to]) or any via in from + 1..to {
+      leads_to(track, from, via, limits) and limits.can_swim(track[via], track[to])
+    })
+}
+
+pub spec fn are_linked(track: [Detection], a: Int, b: Int, limits: Limits) -> Bool {
+  leads_to(track, a, b, limits) or leads_to(track, b, a, limits)
+}
+
+// Only a detection with a range can link two that are out of each other's reach. So where every
+// range is 0, "linked" means "in reach" throughout this module.
+pub proof fn only_ranges_link(track: [Detection], from: Int, to: Int, limits: Limits) {
+  require detections.are_in_order(track), 0 <= from <= to < track.size
+  require every at in from + 1..to { track[at].range == 0 }
+  claim are_linked(track, from, to, limits) == limits.can_swim(track[from], track[to])
+  decreases to
+
+  prove every via in from + 1..to {
+    if leads_to(track, from, via, limits) and limits.can_swim(track[via], track[to]) {
+      limits.can_swim(track[from], track[to])
+    }
+  } by {
+    only_ranges_link(track, from, via, limits)
+    detections.reach_carries_on(track[from], track[via], track[to], limits)
+  }
+}
+
+// Whether this is a good detection that isn't linked to some member of the group.
 pub spec fn is_against(
   track: [Detection],
   is_false: [Bool],
@@ -35,9 +68,7 @@ pub spec fn is_against(
   is_false.size == group.size == track.size
     and 0 <= at < track.size
     and not is_false[at]
-    and any member in 0..track.size {
-      group[member] and not limits.can_swim(track[member], track[at])
-    }
+    and any member in 0..track.size { group[member] and not are_linked(track, member, at, limits) }
 }
 
 // Whether a detection that isn't isolated is against the group, or else more good detections than
@@ -55,15 +86,17 @@ pub spec fn is_outvoted(
       > group.count_of(true)
 }
 
-// Whether the group is one or more of the false detections, which one fish could have made.
+// Whether the group is one or more of the false detections, which are all linked to each other.
 pub spec fn is_false_trail(
   track: [Detection],
   is_false: [Bool],
   group: [Bool],
   limits: Limits,
 ) -> Bool {
-  is_false.size == track.size
-    and are_in_reach(track, group, limits)
+  is_false.size == group.size == track.size
+    and (every a in 0..track.size, b in 0..track.size {
+      if group[a] and group[b] { are_linked(track, a, b, limits) }
+    })
     and group.has(true)
     and every at in 0..track.size { is_false[at] or not group[at] }
 }
@@ -87,9 +120,9 @@ pub proof fn good_detections_survive(track: [Detection], is_false: [Bool], limit
   if judge(track, limits) returns verdicts {
     prove screening.is_remedy(track, is_false, limits)
     prove every a in 0..track.size, b in a..track.size {
-      if verdicts[a] is :kept and verdicts[b] is :kept { limits.can_swim(track[a], track[b]) }
+      if verdicts[a] is :kept and verdicts[b] is :kept { leads_to(track, a, b, limits) }
     } by {
-      kept_are_in_reach(track, is_false, verdicts, a, b - 1, b, limits)
+      kept_are_linked(track, is_false, verdicts, a, b - 1, b, limits)
     }
 
     // The false detections that were kept would be a false trail, and so be outvoted.
@@ -107,7 +140,7 @@ pub proof fn good_detections_survive(track: [Detection], is_false: [Bool], limit
   }
 }
 
-// How many good detections are out of reach of this one.
+// How many good detections aren't linked to this one.
 pub spec fn clash_count(track: [Detection], is_false: [Bool], stray: Int, limits: Limits) -> Int {
   range_list(0, track.size).count(at => is_clash(track, is_false, stray, at, limits))
 }
@@ -123,10 +156,10 @@ pub spec fn is_clash(
     and 0 <= at < track.size
     and is_false.size == track.size
     and not is_false[at]
-    and not limits.can_swim(track[stray], track[at])
+    and not are_linked(track, stray, at, limits)
 }
 
-// It's enough that each false detection is out of reach of one that isn't isolated, or of more good
+// It's enough that each false detection clashes with one that isn't isolated, or with more good
 // ones than there are false ones. So one that comes first or last needs two, and two that come
 // together need three.
 pub proof fn outnumbered_is_clear_cut(track: [Detection], is_false: [Bool], limits: Limits) {

@@ -2,8 +2,8 @@
 // discards.
 part of survival
 
-// Every kept detection can reach the kept one at `to`. None between `at` and `to` is kept.
-proof fn kept_are_in_reach(
+// Every kept detection leads to the kept one at `to`. None between `at` and `to` is kept.
+proof fn kept_are_linked(
   track: [Detection],
   is_false: [Bool],
   verdicts: [Verdict],
@@ -20,17 +20,17 @@ proof fn kept_are_in_reach(
   require 0 <= from <= to < track.size, from - 1 <= at < to
   require verdicts[from] is :kept, verdicts[to] is :kept
   require every between in at + 1..to { verdicts[between] is not :kept }
-  claim limits.can_swim(track[from], track[to]) and track[from].time <= track[to].time
+  claim leads_to(track, from, to, limits)
   decreases (to, at + 1)
 
   if from <= at {
     if verdicts[at] is :kept {
-      kept_are_in_reach(track, is_false, verdicts, from, at - 1, at, limits)
+      kept_are_linked(track, is_false, verdicts, from, at - 1, at, limits)
 
       // The last move is possible too, since no kept detection is between its ends.
-      detections.reach_carries_on(track[from], track[at], track[to], limits)
+      prove limits.can_swim(track[at], track[to])
     } else {
-      kept_are_in_reach(track, is_false, verdicts, from, at - 1, to, limits)
+      kept_are_linked(track, is_false, verdicts, from, at - 1, to, limits)
     }
   }
 }
