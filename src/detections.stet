@@ -54,6 +54,16 @@ pub fn distance(a: Detection, b: Detection) -> Int {
 
 pub fn interval(a: Detection, b: Detection) -> Int { (a.time - b.time).abs() }
 
+// Whether they're at different stations that are less than their two ranges apart.
+pub fn overlap(a: Detection, b: Detection) -> Bool {
+  claim result
+    == (a.station != b.station
+      and a.place - a.range < b.place + b.range
+      and b.place - b.range < a.place + a.range)
+
+  a.station != b.station and (a.place - b.place).abs() < a.range + b.range
+}
+
 // Whether one fish could have been at both. Exactly the top speed is possible.
 pub fn Limits.can_swim(self, a: Detection, b: Detection) -> Bool {
   // Both sides are in micrometers.

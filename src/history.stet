@@ -17,11 +17,13 @@ pub data History {
   discards: List<Discard>,
 }
 
-pub spec fn History.kept(self) -> [Detection] { @visits.flat_map(visit => visit.detections) }
+pub spec fn History.keeps(self, detection: Detection) -> Bool {
+  any visit in @visits { visit.detections.has(detection) }
+}
 
 // How many of the history's visits and discards hold this detection.
 pub spec fn History.count_of(self, detection: Detection) -> Int {
-  @kept().count_of(detection) + @discards.count(discard => discard.detection == detection)
+  visits.count_in(@visits, detection) + @discards.count(discard => discard.detection == detection)
 }
 
 // Whether the detection's station has another within the gap. A repeat of it doesn't count.
@@ -62,14 +64,14 @@ fn from_track(track: [Detection], limits: Limits) -> History {
   claim disputes.are_marked(result.visits, result.discards, result.disputed)
 
   // The visits hold just the detections that were judged fit to keep, in their order.
-  claim result.kept() == kept_of(track, screening.judge(track, limits), track.size)
-  claim every visit in result.visits { visits.is_unbroken(visit, limits) }
-  claim every i in 1..result.visits.size {
-    not limits.is_same_visit(result.visits[i - 1].departure(), result.visits[i].arrival())
-  }
+  claim visits.are_visits_of(
+    kept_of(track, screening.judge(track, limits), track.size),
+    result.visits,
+    limits,
+  )
 
   claim every discard in result.discards {
-    result.kept().has(discard.conflict) and not limits.can_swim(discard.detection, discard.conflict)
+    result.keeps(discard.conflict) and not limits.can_swim(discard.detection, discard.conflict)
   }
 
   // Only an isolated detection is discarded, and it would have been a visit all by itself.
@@ -79,8 +81,8 @@ fn from_track(track: [Detection], limits: Limits) -> History {
   }
 
   // A fish is never shown making an impossible move to or from an isolated detection.
-  claim every i in 1..result.visits.size {
-    may_stand(result.visits[i - 1].departure(), result.visits[i].arrival(), track, limits)
+  claim every visit in result.visits {
+    if visit.origin is some(from) { may_stand(from, visit.arrival(), track, limits) }
   }
 
   // Wherever false detections fall, they're discarded and the good ones survive, if it's clear
@@ -91,7 +93,7 @@ fn from_track(track: [Detection], limits: Limits) -> History {
         if is_false[at] {
           any discard in result.discards { discard.detection == track[at] }
         } else {
-          result.kept().has(track[at])
+          result.keeps(track[at])
         }
       }
     }
@@ -105,6 +107,8 @@ fn from_track(track: [Detection], limits: Limits) -> History {
   spec var origins = List<Int>()
   for at, detection in track {
     invariant are_origins(origins, kept, track, verdicts, at) and detections.are_distinct(kept)
+
+    invariant detections.are_in_order(kept)
 
     // Each detection so far has gone to just one of the two lists.
     invariant every other: Detection {

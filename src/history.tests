@@ -2,7 +2,7 @@ import ./samples { heard, limits, track_of }
 
 test "a discard doesn't break the visit that it interrupted" {
   history = build(track_of([(0, 0), (50, 10), (0, 20)]), limits)
-  expect history.visits == [Visit { detections: track_of([(0, 0), (0, 20)]) }]
+  expect history.visits.map(visit => visit.detections) == [track_of([(0, 0), (0, 20)])]
   expect history.discards == [Discard { detection: heard(50, 10), conflict: heard(0, 0) }]
 }
 
@@ -13,7 +13,10 @@ test "a false detection that's in two downloads doesn't confirm itself" {
 
 test "detections at the same instant are judged the same in either order" {
   forward = track_of([(0, 0), (50, 0), (70, 0)])
-  expect build(forward, limits) == build(forward.reversed(), limits)
+  (a, b) = (build(forward, limits), build(forward.reversed(), limits))
+  expect a.visits.map(it => (it.detections, it.origin))
+    == b.visits.map(it => (it.detections, it.origin))
+  expect a.disputed == b.disputed and a.discards == b.discards
 }
 
 // A detection at one of these places, some seconds after the last.

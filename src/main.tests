@@ -166,9 +166,9 @@ const dam_stations = """
   """
 
 // Every clock was right on the 1st of April and on the 10th of July.
-fn dam_clocks() -> Text {
+fn dam_clocks(receivers: Int = 6) -> Text {
   var text = "receiver,receiver_time,true_time\n"
-  for number in 1..=6 {
+  for number in 1..=receivers {
     for at in ["2026-04-01 00:00:00", "2026-07-10 00:00:00"] { text.add("R{number},{at},{at}\n") }
   }
 
@@ -425,7 +425,7 @@ fn dam_with_ranges(cells: [Str]) -> Text {
 
 fn run_with_range(range: Int, log: Str, moorings: Str = dam_stations) -> CommandResult {
   write_file("stations", moorings)
-  write_file("clocks", dam_clocks())
+  write_file("clocks", dam_clocks(moorings.lines().size - 1))
   write_file("log", log)
   run_command("{setup} --top-speed 2 --range {range} log")
 }
@@ -456,5 +456,123 @@ test "a fish only has to swim from one station's range to the next one's" with s
       == "tag,station,km,time,receiver,receiver_time,reason,notes\n"
         + "T2,Bend,10,2026-05-01T01:29:59.999Z,R2,2026-05-01T01:29:59.999Z,isolated: 9.6 km from "
         + "Release at 2026-05-01T00:10:00.000Z in 4799.999 s needs 2.001 m/s (top speed 2 m/s),\n"
+  })
+}
+
+// Returns the rows of histories.csv, with just the time of day for each time.
+fn visit_rows() -> List<Text> {
+  text = read_file("out/histories.csv") else panic("the histories weren't saved")
+  text.lines()[1..].map(line => line.replace("2026-05-01T", "").replace(".000Z", ""))
+}
+
+// Each entry is a receiver and a time of day, at which it heard T1.
+fn log_of_one(entries: [(Str, Str)]) -> Text {
+  lines = entries.map(((receiver, at)) => "{receiver},2026-05-01 {at},T1\n")
+  "receiver,time,tag\n{lines.join("")}"
+}
+
+test "stations that overlap and hear a fish by turns give one visit each" with scenarios {
+  log = log_of_one([
+    ("R2", "00:00:00"),
+    ("R2", "00:01:00"),
+    ("R3", "03:00:00"),
+    ("R4", "03:01:00"),
+    ("R3", "03:02:00"),
+    ("R4", "03:03:00"),
+    ("R3", "03:04:00"),
+    ("R4", "03:05:00"),
+  ])
+  with_tool(() => {
+    expect run_with_range(300, log).stdout.contains("8 kept, 0 discarded")
+    expect visit_rows() == [
+      "T1,1,Bend,10,00:00:00,00:01:00,2,,",
+      "T1,2,Forebay,20,03:00:00,03:04:00,3,0.876,",
+      "T1,3,Tailrace,20.4,03:01:00,03:05:00,3,,",
+    ]
+  })
+}
+
+test "a move is measured from the last detection, whichever visit it's in" with scenarios {
+  log = log_of_one([
+    ("R3", "03:00:00"),
+    ("R4", "03:01:00"),
+    ("R3", "03:02:00"),
+    ("R4", "03:03:00"),
+    ("R3", "03:30:00"),
+    ("R2", "04:40:00"),
+    ("R2", "04:41:00"),
+  ])
+  with_tool(() => {
+    expect run_with_range(300, log).stdout.contains("7 kept, 0 discarded")
+    expect visit_rows() == [
+      "T1,1,Forebay,20,03:00:00,03:30:00,3,,",
+      "T1,2,Tailrace,20.4,03:01:00,03:03:00,2,,",
+      "T1,3,Bend,10,04:40:00,04:41:00,2,2.239,too_fast",
+    ]
+  })
+}
+
+fn by_turns() -> Text {
+  log_of_one([
+    ("R3", "03:00:00"),
+    ("R4", "03:01:00"),
+    ("R3", "03:02:00"),
+    ("R4", "03:03:00"),
+    ("R3", "03:04:00"),
+  ])
+}
+
+test "stations exactly their two ranges apart don't overlap" with scenarios {
+  with_tool(() => {
+    expect run_with_range(200, by_turns()).stdout.contains("5 kept, 0 discarded")
+    expect visit_rows() == [
+      "T1,1,Forebay,20,03:00:00,03:00:00,1,,",
+      "T1,2,Tailrace,20.4,03:01:00,03:01:00,1,0,",
+      "T1,3,Forebay,20,03:02:00,03:02:00,1,0,",
+      "T1,4,Tailrace,20.4,03:03:00,03:03:00,1,0,",
+      "T1,5,Forebay,20,03:04:00,03:04:00,1,0,",
+    ]
+  })
+}
+
+test "a station only ends the visits that it doesn't overlap" with scenarios {
+  moorings = dam_with_ranges(["", "", "300", "300", "", ""]) + "Riffle,20.8,R7,300\n"
+  log = log_of_one([
+    ("R3", "03:00:00"),
+    ("R4", "03:01:00"),
+    ("R7", "03:01:10"),
+    ("R4", "03:01:20"),
+    ("R3", "03:01:30"),
+    ("R4", "03:05:00"),
+  ])
+  with_tool(() => {
+    expect run_with_range(0, log, moorings).stdout.contains("6 kept, 0 discarded")
+    expect visit_rows() == [
+      "T1,1,Forebay,20,03:00:00,03:00:00,1,,",
+      "T1,2,Tailrace,20.4,03:01:00,03:05:00,3,,",
+      "T1,3,Riffle,20.8,03:01:10,03:01:10,1,,",
+      "T1,4,Forebay,20,03:01:30,03:01:30,1,,",
+    ]
+  })
+}
+
+test "a silence at its own station ends a visit, but a discard doesn't" with scenarios {
+  log = log_of_one([
+    ("R3", "03:00:00"),
+    ("R4", "03:20:00"),
+    ("R5", "03:30:00"),
+    ("R4", "03:50:00"),
+    ("R3", "04:00:00"),
+    ("R4", "04:30:00"),
+    ("R3", "05:00:00.001"),
+    ("R4", "05:00:00.001"),
+  ])
+  with_tool(() => {
+    expect run_with_range(300, log).stdout.contains("7 kept, 1 discarded")
+    expect visit_rows() == [
+      "T1,1,Forebay,20,03:00:00,04:00:00,2,,",
+      "T1,2,Tailrace,20.4,03:20:00,05:00:00.001Z,4,,",
+      "T1,3,Forebay,20,05:00:00.001Z,05:00:00.001Z,1,,",
+    ]
   })
 }

@@ -111,11 +111,11 @@ fn report_of(files: [Text]) -> Report {
 fn apart(a: Heard, b: Heard) -> Int { 1000 * (a.receiver.km - b.receiver.km).abs() }
 fn meters(a: Heard, b: Heard) -> Int { max(apart(a, b) - (a.range + b.range), 0) }
 
-// In each of these, `a` is the earlier.
-fn continues(a: Heard, b: Heard) -> Bool {
-  a.receiver.station == b.receiver.station and b.time - a.time <= 2 * tick_ms
+fn overlaps(a: Heard, b: Heard) -> Bool {
+  a.receiver.station != b.receiver.station and apart(a, b) < a.range + b.range
 }
 
+// In each of these, `a` is the earlier.
 fn is_too_fast(a: Heard, b: Heard) -> Bool { 1000 * meters(a, b) > b.time - a.time }
 
 fn speed(a: Heard, b: Heard) -> Text {
@@ -174,24 +174,47 @@ fn is_disputed(visit: [Heard], discards: [Text]) -> Bool {
   against >= 2 and against >= visit.size
 }
 
-fn model_visits(kept: [Heard], discards: [Text]) -> List<Text> {
-  var visits = List<Text>(), first = 0
-  for i, row in kept {
-    if i + 1 < kept.size and continues(row, kept[i + 1]) { continue }
-    place = "{row.receiver.station},{row.receiver.km}"
-    stay = "{stamp(kept[first].time)},{stamp(row.time)},{i + 1 - first}"
-    move = if first > 0 { speed(kept[first - 1], kept[first]) } else { "" }
-    note = notes(
-      first > 0 and is_too_fast(kept[first - 1], kept[first]),
-      is_disputed(kept[first..i + 1], discards),
-      kept[max(first - 1, 0)..i + 1],  // The speed depends on when the last visit ended.
-    )
-
-    visits.push("{row.tag.name},{visits.size + 1},{place},{stay},{move},{note}\n")
-    first = i + 1
+// Returns the visit that begins with the first of these.
+fn model_visit(rest: [Heard]) -> List<Heard> {
+  var visit: List<Heard> = [rest[0]]
+  for row in rest[1..] {
+    if row.time - visit[visit.size - 1].time > 2 * tick_ms { break }
+    if row.receiver.station == rest[0].receiver.station {
+      visit.push(row)
+    } else if not overlaps(rest[0], row) {
+      break
+    }
   }
 
-  visits
+  visit
+}
+
+fn model_visits(kept: [Heard], discards: [Text]) -> List<Text> {
+  // Each has the position of its first detection.
+  var visits = List<(Int, List<Heard>)>()
+  for i, row in kept {
+    if not visits.any(((_, visit)) => visit.has(row)) { visits.push((i, model_visit(kept[i..]))) }
+  }
+
+  List.filled_by(visits.size, number => {
+    (at, visit) = visits[number]
+    (first, last) = (visit[0], visit[visit.size - 1])
+    place = "{first.receiver.station},{first.receiver.km}"
+    stay = "{stamp(first.time)},{stamp(last.time)},{visit.size}"
+    move = if at > 0 and not overlaps(kept[at - 1], first) {
+      speed(kept[at - 1], first)
+    } else {
+      ""
+    }
+
+    note = notes(
+      at > 0 and is_too_fast(kept[at - 1], first),
+      is_disputed(visit, discards),
+      visit + kept[..at].last_items(1),  // The speed depends on when the fish was last heard.
+    )
+
+    "{first.tag.name},{number + 1},{place},{stay},{move},{note}\n"
+  })
 }
 
 // `earlier` is the number of kept detections that come before the discarded one.

@@ -1,7 +1,7 @@
 // Writes every fish's history and discards as CSV, with a summary and warnings for the terminal.
 import csv
 import ./clock { Check }
-import ./detections { Detection, Limits, distance, interval }
+import ./detections { Detection, Limits, distance, interval, overlap }
 import ./history { Discard }
 import ./river { River }
 import ./season { Fish, Season }
@@ -75,14 +75,13 @@ fn tabulate(river: River, all_fish: [Fish], limits: Limits) -> (Text, Text, Tota
   var totals = Totals { fish: all_fish.size }
   for fish in all_fish {
     for at, visit in fish.history.visits {
-      origin = if at > 0 { some(fish.history.visits[at - 1].departure()) } else { none }
       notes = Notes {
-        is_too_fast: origin is some(from) and not limits.can_swim(from, visit.arrival()),
+        is_too_fast: visit.is_too_fast(limits),
         is_disputed: fish.history.disputed[at],
-        is_estimate: depends_on_estimate(visit, origin),
+        is_estimate: depends_on_estimate(visit),
       }
 
-      histories.write_row(visit_row(river, fish.tag, at + 1, visit, origin, notes))
+      histories.write_row(visit_row(river, fish.tag, at + 1, visit, notes))
       totals.add_visit(visit, notes)
     }
 
@@ -96,10 +95,10 @@ fn tabulate(river: River, all_fish: [Fish], limits: Limits) -> (Text, Text, Tota
   (histories.take_text(), discards.take_text(), totals)
 }
 
-// A visit's speed, and whether that's too fast, depend on when the fish left the last one.
-fn depends_on_estimate(visit: Visit, origin: Detection?) -> Bool {
+// A visit's speed, and whether that's too fast, depend on when the fish was last heard before it.
+fn depends_on_estimate(visit: Visit) -> Bool {
   visit.detections.any(detection => detection.is_estimate)
-    or (origin is some(from) and from.is_estimate)
+    or (visit.origin is some(from) and from.is_estimate)
 }
 
 // These files get opened in spreadsheets, so a garbled tag mustn't run there as a formula.
@@ -109,16 +108,14 @@ fn new_table(columns: [Text]) -> csv.Writer {
   writer
 }
 
-fn visit_row(
-  river: River,
-  tag: Str,
-  number: Int,
-  visit: Visit,
-  origin: Detection?,
-  notes: Notes,
-) -> List<Text> {
+fn visit_row(river: River, tag: Str, number: Int, visit: Visit, notes: Notes) -> List<Text> {
   arrival = visit.arrival()
-  speed = if origin is some(from) { speed_between(from, arrival) } else { none }
+  speed = if visit.origin is some(from) and not overlap(from, arrival) {
+    speed_between(from, arrival)
+  } else {
+    none
+  }
+
   [
     tag,
     "{number}",

@@ -1,81 +1,135 @@
 // Groups a fish's detections into visits to stations.
-import ./detections { Detection, Limits }
+import ./detections { Detection, Limits, interval, overlap }
 
-pub data Visit { detections: List<Detection> } where detections.size > 0
+part proofs/visits
+
+pub data Visit {
+  detections: List<Detection>,
+  origin: Detection? = none,  // The fish's last detection before these, whichever visit it's in.
+  positions: ProofOnly<List<Int>> = proof_only([]),  // Where the detections are in the track.
+} where detections.size > 0
 
 pub fn Visit.arrival(self) -> Detection { @detections[0] }
 pub fn Visit.departure(self) -> Detection { @detections[@detections.size - 1] }
 
-pub spec fn is_unbroken(visit: Visit, limits: Limits) -> Bool {
-  every i in 1..visit.detections.size {
-    limits.is_same_visit(visit.detections[i - 1], visit.detections[i])
-  }
+pub fn Visit.is_too_fast(self, limits: Limits) -> Bool {
+  @origin is some(from) and not limits.can_swim(from, @arrival())
 }
 
-// Whether the detections on both sides of this one are at other stations, or further off in time
-// than the gap. `split` shows that these are just the detections that make a visit alone.
-pub spec fn stands_alone(track: [Detection], at: Int, limits: Limits) -> Bool {
-  0 <= at < track.size and every other in [at - 1, at + 1] {
-    not (0 <= other < track.size)
-      or track[other].station != track[at].station
-      or (track[other].time - track[at].time).abs() > limits.visit_gap
-  }
+// Whether `to` comes next after `from` in one visit. A visit ends after a silence at its own
+// station that's longer than the gap, or when the fish is heard at a station that doesn't overlap
+// its own.
+pub spec fn continues(track: [Detection], from: Int, to: Int, limits: Limits) -> Bool {
+  0 <= from < to < track.size
+    and limits.is_same_visit(track[from], track[to])
+    and every at in from + 1..to { overlap(track[from], track[at]) }
 }
 
-// A visit ends when the fish is heard at another station, or after a silence longer than the gap.
+// Whether these are the track's visits, in order of their first detections. Each goes on for just
+// as long as `continues` says.
+pub spec fn are_visits_of(track: [Detection], visits: [Visit], limits: Limits) -> Bool {
+  (every visit in visits {
+    is_unbroken(track, visit, limits) and is_over(track, visit, track.size, limits)
+  })
+    and (every i in 0..visits.size, j in 0..i { visits[j].first() < visits[i].first() })
+    and every at in 0..track.size {
+      any visit in visits { visit.positions.has(at) }
+    }
+}
+
+pub spec fn Visit.first(self) -> Int { @positions.first() else -1 }
+pub spec fn Visit.last(self) -> Int { @positions.last() else -1 }
+
+// Whether the visit's first detection continues no other, and each of the rest continues the last.
+pub spec fn is_unbroken(track: [Detection], visit: Visit, limits: Limits) -> Bool {
+  visit.positions.size == visit.detections.size
+    and (every i, at in visit.positions {
+      0 <= at < track.size and visit.detections[i] == track[at]
+    })
+    and (every i in 1..visit.positions.size {
+      continues(track, visit.positions[i - 1], visit.positions[i], limits)
+    })
+    and (every from in 0..visit.first() { not continues(track, from, visit.first(), limits) })
+    and visit.origin == track.get(visit.first() - 1)
+}
+
+// Whether no detection before `end` continues the visit.
+pub spec fn is_over(track: [Detection], visit: Visit, end: Int, limits: Limits) -> Bool {
+  every to in 0..end { not continues(track, visit.last(), to, limits) }
+}
+
+pub spec fn count_in(visits: [Visit], detection: Detection) -> Int {
+  visits.sum(visit => visit.detections.count_of(detection))
+}
+
 pub fn split(track: [Detection], limits: Limits) -> List<Visit> {
-  claim result.flat_map(visit => visit.detections) == track
-  claim every visit in result { is_unbroken(visit, limits) }
-  claim every i in 1..result.size {
-    not limits.is_same_visit(result[i - 1].departure(), result[i].arrival())
-  }
+  proved require detections.are_in_order(track)
+  claim are_visits_of(track, result, limits)
+  claim every detection: Detection { count_in(result, detection) == track.count_of(detection) }
 
-  claim every at in 0..track.size {
-    if stands_alone(track, at, limits) {
-      any visit in result { visit.detections == [track[at]] }
-    }
-  }
-
-  claim every visit in result {
-    if visit.detections.size == 1 {
-      any at in 0..track.size {
-        track[at] == visit.arrival() and stands_alone(track, at, limits)
-      }
-    }
-  }
-
-  claim if detections.are_distinct(track) {
-    every visit in result { detections.are_distinct(visit.detections) }
-  }
-
-  // Each move from one visit to the next is a move in the track.
-  claim every i in 1..result.size {
-    any at in 1..track.size {
-      track[at - 1] == result[i - 1].departure() and track[at] == result[i].arrival()
-    }
-  }
-
-  var visits = List<Visit>(), start = 0
-  for at in 0..track.size {
-    invariant 0 <= start <= at and (at < track.size or start == at)
-
-    // The visit that's under way begins at `start`, and is unbroken so far.
-    invariant if 0 < start < track.size { not limits.is_same_visit(track[start - 1], track[start]) }
-
-    invariant visits.flat_map(visit => visit.detections) == track[..start]
-    invariant every i in start + 1..min(at + 1, track.size) {
-      limits.is_same_visit(track[i - 1], track[i])
+  previous = predecessors(track, limits)
+  var visits = List<Visit>(), visit_of = List<Int>()
+  for at, detection in track {
+    invariant visit_of.size == at and every i in 0..at {
+      0 <= visit_of[i] < visits.size and visits[visit_of[i]].positions.has(i)
     }
 
-    invariant if visits.last() is some(last) and start < track.size {
-      not limits.is_same_visit(last.departure(), track[start])
+    invariant every number, visit in visits {
+      0 <= visit.first() <= visit.last() < at and visit_of[visit.last()] == number
     }
 
-    end = at + 1
-    if end < track.size and limits.is_same_visit(track[at], track[end]) { continue }
-    visits.push(Visit { detections: copy track[start..end] })
-    start = end
+    invariant every visit in visits { is_unbroken(track, visit, limits) }
+    invariant every visit in visits { is_over(track, visit, at, limits) }
+    invariant every i in 0..visits.size, j in 0..i { visits[j].first() < visits[i].first() }
+    invariant every other: Detection { count_in(visits, other) == track[..at].count_of(other) }
+
+    if previous[at] is some(from) {
+      number = visit_of[from]
+      proof continued_is_last(track, visits[number], from, at, limits)
+      visits[number].detections.push(detection)
+      visits[number].positions = proof_only(visits[number].positions + [at])
+      visit_of.push(number)
+    } else {
+      visit_of.push(visits.size)
+      visits.push(Visit {
+        detections: [detection],
+        origin: track.get(at - 1),
+        positions: proof_only([at]),
+      })
+    }
   }
 
   visits
+}
+
+// Returns the position of the detection that each one continues, or none if it begins a visit.
+fn predecessors(track: [Detection], limits: Limits) -> List<Size?> {
+  proved require detections.are_in_order(track)
+  claim result.size == track.size and every to in 0..track.size, from: Size {
+    (result[to] == from) == continues(track, from, to, limits)
+  }
+
+  // `open` has the latest detection of each visit that's under way.
+  var previous = List<Size?>(), open = List<Size>()
+  for at, detection in track {
+    invariant previous.size == at and every to in 0..at, from: Size {
+      (previous[to] == from) == continues(track, from, to, limits)
+    }
+
+    invariant every from: Size {
+      open.has(from)
+        == (from < at
+          and track[at - 1].time - track[from].time <= limits.visit_gap
+          and every i in from + 1..at { overlap(track[from], track[i]) })
+    }
+
+    previous.push(open.first_where(from => limits.is_same_visit(track[from], detection)))
+    open.retain(
+      from => overlap(track[from], detection)
+        and interval(track[from], detection) <= limits.visit_gap
+    )
+    open.push(at)
+  }
+
+  previous
 }
