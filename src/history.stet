@@ -1,6 +1,7 @@
 // Builds one fish's history from all that was heard of it.
 import ./detections { Detection, Limits }
 import ./disputes
+import ./enclosure
 import ./isolation { is_isolated }
 import ./screening { Verdict }
 import ./survival
@@ -14,6 +15,7 @@ pub data Discard { detection: Detection, conflict: Detection }
 pub data History {
   visits: List<Visit>,
   disputed: List<Bool>,  // For each visit.
+  enclosed: List<Bool>,  // For each visit.
   discards: List<Discard>,
 }
 
@@ -54,6 +56,7 @@ pub fn build(heard: [Detection], limits: Limits) -> History {
   claim every discard in result.discards { not is_confirmed(discard.detection, heard, limits) }
 
   claim disputes.are_marked(result.visits, result.discards, result.disputed)
+  claim enclosure.are_marked(result.visits, result.enclosed)
 
   from_track(detections.merge(copy heard), limits)
 }
@@ -62,6 +65,7 @@ fn from_track(track: [Detection], limits: Limits) -> History {
   proved require detections.are_in_order(track), detections.are_distinct(track)
   claim every detection: Detection { result.count_of(detection) == track.count_of(detection) }
   claim disputes.are_marked(result.visits, result.discards, result.disputed)
+  claim enclosure.are_marked(result.visits, result.enclosed)
 
   // The visits hold just the detections that were judged fit to keep, in their order.
   claim visits.are_visits_of(
@@ -142,7 +146,8 @@ fn from_track(track: [Detection], limits: Limits) -> History {
 
   stays = visits.split(kept, limits)
   disputed = disputes.find(stays, discards)
-  History { visits: stays, disputed, discards }
+  enclosed = enclosure.find(stays)
+  History { visits: stays, disputed, enclosed, discards }
 }
 
 spec fn kept_of(track: [Detection], verdicts: [Verdict], size: Int) -> [Detection] {

@@ -16,7 +16,7 @@ test "detections at the same instant are judged the same in either order" {
   (a, b) = (build(forward, limits), build(forward.reversed(), limits))
   expect a.visits.map(it => (it.detections, it.origin))
     == b.visits.map(it => (it.detections, it.origin))
-  expect a.disputed == b.disputed and a.discards == b.discards
+  expect a.disputed == b.disputed and a.enclosed == b.enclosed and a.discards == b.discards
 }
 
 // A detection at one of these places, some seconds after the last.

@@ -430,6 +430,22 @@ fn run_with_range(range: Int, log: Str, moorings: Str = dam_stations) -> Command
   run_command("{setup} --top-speed 2 --range {range} log")
 }
 
+// What a run prints if a station has a range, and nothing is repeated, disputed or estimated.
+fn summary(
+  fish: Int = 1,
+  kept: Int = 0,
+  discarded: Int = 0,
+  visits: Int = 0,
+  too_fast: Int = 0,
+  enclosed: Int = 0,
+) -> CommandResult {
+  CommandResult {
+    stdout: "Fish: {fish}\nDetections: {kept} kept, {discarded} discarded, 0 repeated\n"
+      + "Visits: {visits}, with {too_fast} marked too_fast, 0 marked disputed "
+      + "and 0 marked outside_clock_checks\nEnclosed visits: {enclosed}\n",
+  }
+}
+
 test "a row that gives its station another range is named" with scenarios {
   moorings = dam_with_ranges(["", "", "", "", "500", ""])
   with_tool(() => {
@@ -450,7 +466,7 @@ test "a fish only has to swim from one station's range to the next one's" with s
   ])
   with_tool(() => {
     outcome = run_with_range(300, log, dam_with_ranges(["100", "", "", "", "", ""]))
-    expect outcome.stdout.contains("5 kept, 1 discarded")
+    expect outcome == summary(fish: 2, kept: 5, discarded: 1, visits: 3)
     expect outline("histories") == ["T1 Release", "T1 Bend", "T2 Release"]
     expect read_file("out/discards.csv")
       == "tag,station,km,time,receiver,receiver_time,reason,notes\n"
@@ -483,7 +499,7 @@ test "stations that overlap and hear a fish by turns give one visit each" with s
     ("R4", "03:05:00"),
   ])
   with_tool(() => {
-    expect run_with_range(300, log).stdout.contains("8 kept, 0 discarded")
+    expect run_with_range(300, log) == summary(kept: 8, visits: 3)
     expect visit_rows() == [
       "T1,1,Bend,10,00:00:00,00:01:00,2,,",
       "T1,2,Forebay,20,03:00:00,03:04:00,3,0.876,",
@@ -503,10 +519,10 @@ test "a move is measured from the last detection, whichever visit it's in" with 
     ("R2", "04:41:00"),
   ])
   with_tool(() => {
-    expect run_with_range(300, log).stdout.contains("7 kept, 0 discarded")
+    expect run_with_range(300, log) == summary(kept: 7, visits: 3, too_fast: 1, enclosed: 1)
     expect visit_rows() == [
       "T1,1,Forebay,20,03:00:00,03:30:00,3,,",
-      "T1,2,Tailrace,20.4,03:01:00,03:03:00,2,,",
+      "T1,2,Tailrace,20.4,03:01:00,03:03:00,2,,enclosed",
       "T1,3,Bend,10,04:40:00,04:41:00,2,2.239,too_fast",
     ]
   })
@@ -524,7 +540,7 @@ fn by_turns() -> Text {
 
 test "stations exactly their two ranges apart don't overlap" with scenarios {
   with_tool(() => {
-    expect run_with_range(200, by_turns()).stdout.contains("5 kept, 0 discarded")
+    expect run_with_range(200, by_turns()) == summary(kept: 5, visits: 5)
     expect visit_rows() == [
       "T1,1,Forebay,20,03:00:00,03:00:00,1,,",
       "T1,2,Tailrace,20.4,03:01:00,03:01:00,1,0,",
@@ -546,12 +562,12 @@ test "a station only ends the visits that it doesn't overlap" with scenarios {
     ("R4", "03:05:00"),
   ])
   with_tool(() => {
-    expect run_with_range(0, log, moorings).stdout.contains("6 kept, 0 discarded")
+    expect run_with_range(0, log, moorings) == summary(kept: 6, visits: 4, enclosed: 2)
     expect visit_rows() == [
       "T1,1,Forebay,20,03:00:00,03:00:00,1,,",
       "T1,2,Tailrace,20.4,03:01:00,03:05:00,3,,",
-      "T1,3,Riffle,20.8,03:01:10,03:01:10,1,,",
-      "T1,4,Forebay,20,03:01:30,03:01:30,1,,",
+      "T1,3,Riffle,20.8,03:01:10,03:01:10,1,,enclosed",
+      "T1,4,Forebay,20,03:01:30,03:01:30,1,,enclosed",
     ]
   })
 }
@@ -568,11 +584,26 @@ test "a silence at its own station ends a visit, but a discard doesn't" with sce
     ("R4", "05:00:00.001"),
   ])
   with_tool(() => {
-    expect run_with_range(300, log).stdout.contains("7 kept, 1 discarded")
+    expect run_with_range(300, log) == summary(kept: 7, discarded: 1, visits: 3)
     expect visit_rows() == [
       "T1,1,Forebay,20,03:00:00,04:00:00,2,,",
       "T1,2,Tailrace,20.4,03:20:00,05:00:00.001Z,4,,",
       "T1,3,Forebay,20,05:00:00.001Z,05:00:00.001Z,1,,",
     ]
+  })
+}
+
+test "with every range 0 the results are as without ranges, whatever the option says"
+    with scenarios {
+  with_tool(() => {
+    outcome = run_with_range(300, by_turns(), dam_with_ranges(["0", "0", "0", "0", "0", "0"]))
+    expect outcome == CommandResult {
+      stdout: "Fish: 1\nDetections: 5 kept, 0 discarded, 0 repeated\n"
+        + "Visits: 5, with 4 marked too_fast, 0 marked disputed and 0 marked outside_clock_checks\n",
+    }
+
+    first = saved()
+    expect run_at_dam(by_turns(), dam_clocks()) == outcome
+    expect saved() == first
   })
 }

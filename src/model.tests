@@ -159,10 +159,11 @@ fn model_choice(track: [Heard]) -> List<Bool> {
   List.filled_by(track.size, i => ((best >> i) & 1) == 1)
 }
 
-fn notes(too_fast: Bool, disputed: Bool, depends_on: [Heard]) -> Text {
+fn notes(too_fast: Bool, disputed: Bool, enclosed: Bool, depends_on: [Heard]) -> Text {
   var text = ""
   if too_fast { text.add(" too_fast") }
   if disputed { text.add(" disputed") }
+  if enclosed { text.add(" enclosed") }
   if depends_on.any(row => row.is_estimate) { text.add(" outside_clock_checks") }
   text.trim()
 }
@@ -210,6 +211,9 @@ fn model_visits(kept: [Heard], discards: [Text]) -> List<Text> {
     note = notes(
       at > 0 and is_too_fast(kept[at - 1], first),
       is_disputed(visit, discards),
+      visits.any(
+        ((_, other)) => other[0].time < first.time and other.any(row => row.time > last.time)
+      ),
       visit + kept[..at].last_items(1),  // The speed depends on when the fish was last heard.
     )
 
@@ -233,10 +237,10 @@ fn model_discard(row: Heard, kept: [Heard], earlier: Int) -> Text {
 
   place = "{row.receiver.station},{row.receiver.km}"
   "{row.tag.name},{place},{stamp(row.time)},{row.receiver.name},{stamp(row.shown)},"
-    + "isolated: {reason},{notes(false, false, [row, conflict])}\n"
+    + "isolated: {reason},{notes(false, false, false, [row, conflict])}\n"
 }
 
-fn model_report(log: [Heard]) -> Report {
+fn model_report(log: [Heard], ranges: Ranges) -> Report {
   var visits = List<Text>(), discards = List<Text>(), fish = 0, kept_count = 0, repeats = 0
   for tag in Tag.all {
     heard = log.filter(row => row.tag == tag)
@@ -263,6 +267,8 @@ fn model_report(log: [Heard]) -> Report {
   too_fast = visits.count(visit => visit.contains("too_fast"))
   disputed = visits.count(visit => visit.contains("disputed"))
   estimates = visits.count(visit => visit.contains("outside_clock_checks"))
+  enclosed = visits.count(visit => visit.contains("enclosed"))
+  has_ranges = Receiver.all.any(receiver => range_of(receiver, ranges) > 0)
   Report {
     histories: "tag,visit,station,km,arrived,departed,detections,speed_m_s,notes\n"
       + visits.join(""),
@@ -270,7 +276,8 @@ fn model_report(log: [Heard]) -> Report {
     summary: "Fish: {fish}\n"
       + "Detections: {kept_count} kept, {discards.size} discarded, {repeats} repeated\n"
       + "Visits: {visits.size}, with {too_fast} marked too_fast, {disputed} marked disputed "
-      + "and {estimates} marked outside_clock_checks\n",
+      + "and {estimates} marked outside_clock_checks\n"
+      + if has_ranges { "Enclosed visits: {enclosed}\n" } else { "" },
   }
 }
 
@@ -282,7 +289,7 @@ test "the report matches the model, however the clocks drift" (
 ) {
   ranges = each(no_ranges, drawn)
   actual = report_of(input_files(pings, drifts, ranges))
-  expect actual == model_report(hear(pings, drifts, ranges))
+  expect actual == model_report(hear(pings, drifts, ranges), ranges)
   expect report_of(input_files(pings.reversed(), drifts, ranges)) == actual
 }
 
@@ -347,7 +354,7 @@ test "the report matches the model, wherever the checks fall and however the log
     pings.map(loose => model_correct(loose, distinct(checks[Int(loose.ping.receiver)]), ranges))
   at = Int(cut) % (heard.size + 1)
   (first, second) = (heard.first_items(at + Int(overlap) % 3), heard[at..])
-  expected = model_report(first + second)
+  expected = model_report(first + second, ranges)
   expect report_of([stations_file(ranges), clocks, log_file(first), log_file(second)]) == expected
   expect report_of([stations_file(ranges), clocks, log_file(second), log_file(first)]) == expected
 }

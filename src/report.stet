@@ -17,11 +17,17 @@ data Totals {
   discarded: Int = 0,
   too_fast: Int = 0,
   disputed: Int = 0,
+  enclosed: Int = 0,
   estimated: Int = 0,
 }
 
 // What a reader should know before trusting a row.
-data Notes { is_too_fast: Bool = false, is_disputed: Bool = false, is_estimate: Bool }
+data Notes {
+  is_too_fast: Bool = false,
+  is_disputed: Bool = false,
+  is_enclosed: Bool = false,
+  is_estimate: Bool,
+}
 
 const history_columns: List<Text> = [
   "tag", "visit", "station", "km", "arrived", "departed", "detections", "speed_m_s", "notes",
@@ -34,7 +40,8 @@ const discard_columns: List<Text> = [
 pub fn write(take season: Season, limits: Limits) -> Report {
   (river, rows_read) = (season.river, season.rows_read())
   (histories, discards, totals) = tabulate(river, season.into_fish(limits), limits)
-  Report { histories, discards, summary: totals.summary(rows_read) }
+  has_ranges = river.stations.any(station => station.range > 0)
+  Report { histories, discards, summary: totals.summary(rows_read, has_ranges) }
 }
 
 // Both files are the same to the byte, whichever log is read first. They don't even depend on which
@@ -78,6 +85,7 @@ fn tabulate(river: River, all_fish: [Fish], limits: Limits) -> (Text, Text, Tota
       notes = Notes {
         is_too_fast: visit.is_too_fast(limits),
         is_disputed: fish.history.disputed[at],
+        is_enclosed: fish.history.enclosed[at],
         is_estimate: depends_on_estimate(visit),
       }
 
@@ -175,6 +183,7 @@ fn Notes.text(self) -> Text {
   var words = List<Text>()
   if @is_too_fast { words.push("too_fast") }
   if @is_disputed { words.push("disputed") }
+  if @is_enclosed { words.push("enclosed") }
   if @is_estimate { words.push("outside_clock_checks") }
   words.join(" ")
 }
@@ -184,16 +193,18 @@ fn Totals.add_visit(edit self, visit: Visit, notes: Notes) {
   @kept += visit.detections.size
   if notes.is_too_fast { @too_fast += 1 }
   if notes.is_disputed { @disputed += 1 }
+  if notes.is_enclosed { @enclosed += 1 }
   if notes.is_estimate { @estimated += 1 }
 }
 
-fn Totals.summary(self, rows_read: Int) -> Text {
+fn Totals.summary(self, rows_read: Int, has_ranges: Bool) -> Text {
   marks = "{@too_fast} marked too_fast, {@disputed} marked disputed "
     + "and {@estimated} marked outside_clock_checks"
-  """
+  lines = """
     Fish: {@fish}
     Detections: {@kept} kept, {@discarded} discarded, {rows_read - @kept - @discarded} repeated
     Visits: {@visits}, with {marks}
 
     """
+  if has_ranges { "{lines}Enclosed visits: {@enclosed}\n" } else { lines }
 }
