@@ -115,7 +115,7 @@ pub fn Cursor.new(
   allows_line_breaks: Bool = false,
   optional: [Str] = [],
 ) -> Cursor fails Problem {
-  require columns.size > 0
+  require columns.size > 0, not optional.has(columns[0])
   claim if succeeds {
     result.source == source
       and result.columns == columns
