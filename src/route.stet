@@ -20,7 +20,13 @@ spec fn is_allowed(track: [Detection], from: Int, to: Int, limits: Limits) -> Bo
 }
 
 // Only isolated detections can be discarded, so a move between two others has to stand.
-fn can_move(track: [Detection], isolated: [Bool], from: Int, to: Int, limits: Limits) -> Bool {
+inline fn can_move(
+  track: [Detection],
+  isolated: [Bool],
+  from: Int,
+  to: Int,
+  limits: Limits,
+) -> Bool {
   require start <= from < to <= track.size
   proved require isolation.are_marked(track, isolated, limits)
   claim result == is_allowed(track, from, to, limits)
@@ -122,8 +128,8 @@ pub fn longest(track: [Detection], limits: Limits) -> List<Int> {
   stops
 }
 
-// Returns the best approach to the first stop that doesn't have one yet, after weighing at most two
-// stops for each lane. It mustn't assume that a fish which can go by way of a stop can skip it.
+// Returns the best approach to the first stop that doesn't have one yet. It mustn't
+// assume that a fish which can go by way of a stop can skip it.
 fn best_approach(
   track: [Detection],
   isolated: [Bool],
@@ -142,7 +148,8 @@ fn best_approach(
   to = approaches.size - 1
   var best = improved(track, isolated, approaches, Approach {}, anchor, limits)
 
-  // On an ordinary journey the last few stops settle it, however many stations there are.
+  // On an ordinary journey the last few stops settle it, however many stations there are. Once that
+  // has taken a step for each lane, it's quicker to go by the lanes.
   for from in reverse max(anchor + 1, to - lanes.size)..to {
     invariant is_real(track, approaches, to, best, limits)
     invariant is_no_worse(track, approaches, anchor, to, best, limits)
@@ -152,12 +159,28 @@ fn best_approach(
     if best.size > records[from + 1] + 1 { return best }
   }
 
-  for _, lane in lanes {
+  if lanes.is_empty() { return best }
+
+  // Staying in one place is a good first guess, and no stop before `earliest` can match that.
+  if to < track.size and lanes.get((track[to].place, track[to].range)) is some(own) {
+    best = improved_by_lane(track, isolated, approaches, best, own, limits)
+  }
+
+  earliest = max(records.partition_point(size => size + 1 < best.size) - 2, 0)
+  for (place, range), lane in lanes {
+    invariant every stop in 0..earliest { approaches[stop + 1].size < best.size }
     invariant is_real(track, approaches, to, best, limits)
     invariant is_no_worse(track, approaches, anchor, to, best, limits)
     invariant every key, stops in lanes {
       _rest.has(key)
         or every stop in stops { is_no_worse(track, approaches, stop, to, best, limits) }
+    }
+
+    // Most lanes are too far off, even for a fish that left at the earliest.
+    if to < track.size
+        and not limits.can_swim(Detection { ..track[earliest], place, range }, track[to]) {
+      prove every stop in lane { stop < earliest or not is_allowed(track, stop, to, limits) }
+      continue
     }
 
     best = improved_by_lane(track, isolated, approaches, best, lane, limits)
@@ -185,15 +208,25 @@ fn improved_by_lane(
   }
 
   proof lane_is_ordered(track, approaches, lane, limits)
-  if approaches[lane[lane.size - 1] + 1].size + 1 < best.size { return best }
-  reached =
-    lane.partition_point(from => can_move(track, isolated, from, approaches.size - 1, limits))
-  if reached == 0 { return best }
-  improved(track, isolated, approaches, best, lane[reached - 1], limits)
+
+  // A lane may be very long, but that stop is usually near its end, so step back by doubling.
+  to = approaches.size - 1
+  var low = lane.size - 1, high = lane.size
+  while not can_move(track, isolated, lane[low], to, limits) {
+    invariant 0 <= low < high <= lane.size
+    invariant every i in high..lane.size { not is_allowed(track, lane[i], to, limits) }
+
+    if low == 0 or approaches[lane[low] + 1].size < best.size { return best }
+    (low, high) = (max(2 * low - lane.size, 0), low)
+  }
+
+  last =
+    low + lane[low + 1..high].partition_point(from => can_move(track, isolated, from, to, limits))
+  improved(track, isolated, approaches, best, lane[last], limits)
 }
 
 // Returns the approach to the next stop by way of `from`, if there's one that's better than `best`.
-fn improved(
+inline fn improved(
   track: [Detection],
   isolated: [Bool],
   approaches: [Approach],

@@ -1,3 +1,4 @@
+import random
 import ./samples { heard, limits, track_of }
 
 // Returns the positions that are kept. Each pair is a kilometer and a second, and 1 km takes 1,000
@@ -81,4 +82,39 @@ test "a journey past very many stations is judged promptly" {
 test "a detection can link two that are out of each other's reach" {
   track = [heard(0, 0), heard(0, 200), heard(0, 400), heard(5, 410, range: 5000), heard(10, 420)]
   expect longest(track, limits) == [start, 0, 1, 2, 3, 4, 5]
+}
+
+// Compares every pair of detections, which are all isolated, and returns the positions to keep.
+fn plain_route(track: [Detection]) -> List<Int> {
+  // The best route to each detection, with minus its size and then its effort.
+  var routes = List<((Int, Int), List<Int>)>()
+  for to, b in track {
+    var score = (-1, 0), stops = List<Int>()
+    for from, a in track[..to] {
+      (meters, ms) = (max((a.place - b.place).abs() - a.range - b.range, 0), b.time - a.time)
+      if meters * 1000 > ms { continue }
+      (size, effort) = routes[from].0
+      other = (size - 1, effort + meters * meters * 1_000_000 / ms)
+      if other < score { (score, stops) = (other, routes[from].1) }
+    }
+
+    routes.push((score, stops + [to]))
+  }
+
+  (_, best) = routes.min_by(it => it.0) else return []
+  best
+}
+
+// The model's tracks are too short for the search to skip much.
+test "the search's shortcuts don't change the route, even among ties" (seed: u64) {
+  var rng = random.new(seed), track = List<Detection>(), second = 0
+  ranges = List.filled_by(1 + rng.below(12), _ => 250 * rng.below(4).pow(2))
+  pace = 1 + rng.below(8)
+  for _ in 0..rng.below(200) {
+    km = rng.below(ranges.size)
+    second += 125 * (1 + rng.below(pace))
+    track.push(heard(km, second, ranges[km]))
+  }
+
+  expect longest(track, limits) == [start] + plain_route(track) + [track.size]
 }
