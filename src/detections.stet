@@ -88,3 +88,16 @@ pub fn Limits.is_same_visit(self, a: Detection, b: Detection) -> Bool {
 
   a.station == b.station and interval(a, b) <= @visit_gap
 }
+
+// Whether a fish that was at these points along the river, in micrometers, was within range for
+// each detection, and never went above the top speed.
+pub spec fn is_swum(track: [Detection], points: [Int], limits: Limits) -> Bool {
+  points.size == track.size
+    and (every at, heard in track {
+      (points[at] - heard.place * 1_000_000).abs() <= heard.range * 1_000_000
+    })
+    and every at in 1..track.size {
+      (points[at] - points[at - 1]).abs()
+        <= (track[at - 1].time - track[at].time).abs() * limits.top_speed
+    }
+}

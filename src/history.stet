@@ -74,6 +74,17 @@ fn from_track(track: [Detection], limits: Limits) -> History {
     limits,
   )
 
+  // Visits only run at once if their stations overlap.
+  claim every i in 0..result.visits.size, j in 0..i {
+    visits.may_follow(result.visits[j], result.visits[i])
+  } by {
+    visits.only_overlapping_run_at_once(
+      kept_of(track, screening.judge(track, limits), track.size),
+      result.visits,
+      limits,
+    )
+  }
+
   claim every discard in result.discards {
     result.keeps(discard.conflict) and not limits.can_swim(discard.detection, discard.conflict)
   }
@@ -82,12 +93,17 @@ fn from_track(track: [Detection], limits: Limits) -> History {
   claim every discard in result.discards { not is_confirmed(discard.detection, track, limits) }
   claim every discard in result.discards {
     any visit in visits.split(track, limits) { visit.detections == [discard.detection] }
+  } by {
+    unconfirmed_is_a_visit(track, limits)
   }
 
   // A fish is never shown making an impossible move to or from an isolated detection.
   claim every visit in result.visits {
     if visit.origin is some(from) { may_stand(from, visit.arrival(), track, limits) }
   }
+
+  claim result.discards.is_empty()
+    or screening.judge(track, limits).any(verdict => verdict is not :kept)
 
   // Wherever false detections fall, they're discarded and the good ones survive, if it's clear
   // which is which.
@@ -112,7 +128,10 @@ fn from_track(track: [Detection], limits: Limits) -> History {
   for at, detection in track {
     invariant are_origins(origins, kept, track, verdicts, at) and detections.are_distinct(kept)
 
-    invariant detections.are_in_order(kept)
+    invariant kept == kept_of(track, verdicts, at) and detections.are_in_order(kept)
+    invariant every discard in discards {
+      any i in 0..at { verdicts[i] is not :kept and track[i] == discard.detection }
+    }
 
     // Each detection so far has gone to just one of the two lists.
     invariant every other: Detection {
@@ -144,7 +163,10 @@ fn from_track(track: [Detection], limits: Limits) -> History {
 
   prove every i in 1..kept.size { may_stand(kept[i - 1], kept[i], track, limits) }
 
+  prove kept == kept_of(track, verdicts, track.size)
+
   stays = visits.split(kept, limits)
+  proof visits.visits_are_distinct(kept, stays, limits)
   disputed = disputes.find(stays, discards)
   enclosed = enclosure.find(stays)
   History { visits: stays, disputed, enclosed, discards }
@@ -163,4 +185,20 @@ pub proof fn reading_order_is_ignored(a: [Detection], b: [Detection], limits: Li
   claim if build(a, limits) returns first and build(b, limits) returns second { first == second }
 
   same_members_sorted(detections.merge(a), detections.merge(b), (x, y) => x < y)
+}
+
+// A fish that never exceeds the top speed, and is only heard within range, loses no detection and
+// has no visit that's too fast.
+pub proof fn real_fish_is_believed(heard: [Detection], points: [Int], limits: Limits) {
+  claim if build(heard, limits) returns history
+      and detections.is_swum(detections.merge(heard), points, limits) {
+    history.discards.is_empty() and every visit in history.visits { not visit.is_too_fast(limits) }
+  }
+
+  track = detections.merge(heard)
+  if detections.is_swum(track, points, limits) and screening.judge(track, limits) returns verdicts {
+    prove every at in 1..track.size { limits.can_swim(track[at - 1], track[at]) }
+    prove screening.is_journey_with_strays(track, track.map(_ => false), limits)
+    all_are_kept(track, verdicts, track.size)
+  }
 }

@@ -58,6 +58,12 @@ pub spec fn is_over(track: [Detection], visit: Visit, end: Int, limits: Limits) 
   every to in 0..end { not continues(track, visit.last(), to, limits) }
 }
 
+// Whether the earlier visit was over when the later one began, or else their stations overlap.
+pub spec fn may_follow(earlier: Visit, later: Visit) -> Bool {
+  earlier.departure().time <= later.arrival().time
+    or any own in earlier.detections { overlap(own, later.arrival()) }
+}
+
 pub spec fn count_in(visits: [Visit], detection: Detection) -> Int {
   visits.sum(visit => visit.detections.count_of(detection))
 }

@@ -29,3 +29,49 @@ proof fn isolated_is_unconfirmed(track: [Detection], limits: Limits) {
     is_isolated(track, at, limits) != is_confirmed(track[at], track, limits)
   }
 }
+
+proof fn isolated_is_a_visit(track: [Detection], stays: [Visit], at: Int, limits: Limits) {
+  require visits.are_visits_of(track, stays, limits), is_isolated(track, at, limits)
+  claim any visit in stays { visit.detections == [track[at]] }
+
+  prove every visit in stays {
+    if visit.positions.has(at) { visit.detections == [track[at]] }
+  } by {
+    if visit.positions.find(at) is some(i) {
+      prove if i > 0 { visits.continues(track, visit.positions[i - 1], at, limits) }
+      prove if i + 1 < visit.positions.size {
+        visits.continues(track, at, visit.positions[i + 1], limits)
+      }
+
+      prove visit.positions.size == 1
+    }
+  }
+}
+
+proof fn unconfirmed_is_a_visit(track: [Detection], limits: Limits) {
+  require detections.are_in_order(track), detections.are_distinct(track)
+  claim if visits.split(track, limits) returns stays {
+    every detection in track {
+      is_confirmed(detection, track, limits)
+        or any visit in stays { visit.detections == [detection] }
+    }
+  }
+
+  isolated_is_unconfirmed(track, limits)
+  if visits.split(track, limits) returns stays {
+    prove every at in 0..track.size {
+      if is_isolated(track, at, limits) {
+        any visit in stays { visit.detections == [track[at]] }
+      }
+    } by {
+      isolated_is_a_visit(track, stays, at, limits)
+    }
+  }
+}
+
+proof fn all_are_kept(track: [Detection], verdicts: [Verdict], size: Int) {
+  require 0 <= size <= track.size == verdicts.size, every verdict in verdicts { verdict is :kept }
+  claim kept_of(track, verdicts, size) == track[..size]
+
+  if size > 0 { all_are_kept(track, verdicts, size - 1) }
+}

@@ -20,3 +20,32 @@ proof fn continued_is_last(track: [Detection], visit: Visit, from: Int, to: Int,
     prove continues(track, from, visit.positions[i + 1], limits)
   }
 }
+
+pub proof fn visits_are_distinct(track: [Detection], visits: [Visit], limits: Limits) {
+  require are_visits_of(track, visits, limits), detections.are_distinct(track)
+  claim every visit in visits { detections.are_distinct(visit.detections) } by {
+    positions_rise(track, visit, visit.positions.size, limits)
+  }
+}
+
+// Whatever is heard during a visit is either part of it, or at a station that overlaps.
+proof fn others_overlap(track: [Detection], visit: Visit, i: Int, at: Int, limits: Limits) {
+  require is_unbroken(track, visit, limits), 0 <= i < visit.positions.size
+  require visit.first() < at <= visit.positions[i]
+  claim (any from in 0..at { continues(track, from, at, limits) })
+    or any own in visit.detections { overlap(own, track[at]) }
+
+  prove continues(track, visit.positions[i - 1], visit.positions[i], limits)
+  prove visit.detections[i - 1] == track[visit.positions[i - 1]]
+
+  if at <= visit.positions[i - 1] { others_overlap(track, visit, i - 1, at, limits) }
+}
+
+pub proof fn only_overlapping_run_at_once(track: [Detection], visits: [Visit], limits: Limits) {
+  require are_visits_of(track, visits, limits), detections.are_in_order(track)
+  claim every i in 0..visits.size, j in 0..i { may_follow(visits[j], visits[i]) } by {
+    if visits[i].first() <= visits[j].last() {
+      others_overlap(track, visits[j], visits[j].positions.size - 1, visits[i].first(), limits)
+    }
+  }
+}
