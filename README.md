@@ -11,10 +11,12 @@ which stations each fish passed and when.
       --top-speed 2 --out tmp/results example/logs/*.csv
 
 `--top-speed` is in meters per second over the ground, so allow for the current. `--visit-gap` is the
-longest silence within a visit, such as `30m`, and is `1h` unless you give it.
+longest silence within a visit, such as `30m`, and is `1h` unless you give it. `--range` is how far a
+station hears, in whole meters from 0 to 100000, and is 0 unless you give it.
 
 The exit code is 1 for a mistake in an input, 2 for a wrong option or a file that can't be read, and
-3 if the results can't be saved. Ten million detections take 3 to 4 seconds and 800 MB.
+3 if the results can't be saved. Ten million detections take 3 to 4 seconds and 900 MB, or about
+10 seconds if they're all isolated. It takes longer if hundreds of stations hear one tag by turns.
 
 ## What goes in
 
@@ -22,12 +24,13 @@ Each input is a UTF-8 CSV file with these headings, in any order. Other columns 
 
 | File | Columns | A row for each |
 |-|-|-|
-| `--stations` | `station`, `km`, `receiver` | receiver. A station may have several |
+| `--stations` | `station`, `km`, `receiver` and, if you like, `range_m` | receiver. A station may have several |
 | `--clocks` | `receiver`, `receiver_time`, `true_time` | clock check. A receiver that heard anything needs at least one |
 | the logs | `receiver`, `time`, `tag` | detection, in any order and in any of the logs |
 
 Times look like `2026-05-01 06:30:00`. They may have a fraction and an offset such as `-08:00`, and
-are in UTC without one. `km` is the distance along the river from any one point.
+are in UTC without one. `km` is the distance along the river from any one point. `range_m`
+overrides `--range` unless it's blank, and all of a station's rows have to give it the same range.
 
 A log or a clock file is refused if any cell has a line break in it, since a stray `"`, such as a
 ditto mark, would hide the rows down to the next one.
@@ -36,7 +39,9 @@ ditto mark, would hide the rows down to the next one.
 
 The `--out` folder gets two files, sorted by tag and then by time, with times in UTC.
 
-**histories.csv** has a row for each visit. `speed_m_s` is the speed since the last visit ended.
+**histories.csv** has a row for each visit, in order of their first detections. The move to a visit
+is measured from the fish's last kept detection before it, whichever visit that's in. `speed_m_s` is
+that move's speed, and is blank if the two stations overlap.
 
     tag,visit,station,km,arrived,departed,detections,speed_m_s,notes
     A69-101,1,Estuary,0,2026-05-10T20:00:00.000Z,2026-05-10T20:02:00.000Z,2,,
@@ -55,6 +60,8 @@ times, and a reason such as this one:
 - `too_fast`: the move to this visit is impossible, but has no isolated detection to blame.
 - `disputed`: the discards whose reasons name one of this visit's detections number at least two, and
   at least as many as its own detections. The visit may be what's false, so look at those discards.
+- `enclosed`: another visit of this fish arrived strictly earlier and departed strictly later. The
+  fish may only have been heard from there, and never have passed this station.
 - `outside_clock_checks`: the row depends on a time that's only an estimate.
 
 A summary is printed too:
@@ -62,6 +69,8 @@ A summary is printed too:
     Fish: 2
     Detections: 7 kept, 1 discarded, 0 repeated
     Visits: 5, with 0 marked too_fast, 0 marked disputed and 0 marked outside_clock_checks
+
+If any station's range is above 0, it has a fourth line, such as `Enclosed visits: 1`.
 
 ## The rules
 
@@ -73,7 +82,11 @@ A summary is printed too:
   month. There's a line for each such pair, by receiver name and then time, with both true times and
   the seconds gained or lost. The checks are still used, and the exit code is the same.
 - **Repeats** of the same tag, receiver and time count once, so downloads may overlap.
-- **A visit** ends when the fish is heard at another station, or after a silence longer than the gap.
+- **The distance** between two stations is the difference in km less both ranges, and never below 0.
+  Every speed, effort and reason uses it. The `km` columns give the stations' own places.
+- **Two different stations overlap** if they're less than their two ranges apart.
+- **A visit** ends after a silence at its own station that's longer than the gap, or at a kept
+  detection at another station that doesn't overlap its own. So visits may run at once.
 - **A detection is isolated** if, before anything is discarded, its station has no other detection of
   that tag within the gap, whatever other stations heard in between. Exactly the gap is within it.
 - **Discards** are the fewest isolated detections that leave no impossible move to or from an
@@ -91,7 +104,10 @@ A summary is printed too:
   displace good ones, if there are as many of them. `disputed` shows some of these cases, but a visit
   that only one discard names has no such note.
 - **An impossible move stands if neither end is isolated,** and is marked `too_fast`. Two stations
-  that hear a fish by turns give a run of such visits, which may have one detection each.
+  that hear a fish by turns give a run of such visits, if their ranges are set too short.
+- **Only moves between consecutive kept detections are judged.** So a detection at a station with a
+  range can link two that are out of each other's reach, as if the fish had crossed that range in no
+  time. All three are then kept with no `too_fast`, even if one of them is false.
 - **A receiver has one station, and one clock that only runs forward.** If it's moved or its clock is
   reset, give it a new name from then on.
 - **There's no warning** for a log that's cut short inside its last tag, or for a no-break space
@@ -104,8 +120,8 @@ These are proved for every input, of a run that doesn't crash or run out of memo
 
 **Reading**
 
-- Every row of every log that's named becomes a detection of its own tag, at the station and km of
-  its own receiver, and timed by that receiver's checks and no others. No detection is made up.
+- Every row of every log that's named becomes a detection of its own tag, with the station, km and
+  range of its own receiver, and timed by that receiver's checks and no others. No detection is made up.
 - A log is accepted, whatever was read before it, if it's valid CSV with its three columns and no line
   break in a cell, and each row has a tag, a receiver with a clock check, and a time that can be read
   and corrected.
@@ -125,19 +141,25 @@ These are proved for every input, of a run that doesn't crash or run out of memo
 **Histories**
 
 - Each of a fish's detections is in exactly one visit or one discard, and visits end just as the rule says.
+  They're in order of their first detections, and each one's move is from the kept detection before that.
+- A fish's visits only run at once if their stations overlap.
+- If, by the corrected times, a fish never exceeds the top speed and is only heard within range, none
+  of its detections is discarded, and no visit is found to be `too_fast`.
 - A detection is never discarded if its station has another detection of that tag within the gap.
   Each discard has a kept detection that the fish couldn't have swum to or from. No smaller set of
   discards would keep the rules.
 - No impossible move is left with an isolated detection at either end.
-- A visit is found to be `disputed` exactly when the rule above says.
+- A visit is found to be `disputed`, or `enclosed`, exactly when its rule above says.
 - If the good detections make a possible journey and the false ones are isolated, then all the false
   ones are discarded and all the good ones survive, as long as the good ones outvote them. That is,
-  any false detections that one fish could have made are out of reach of a detection that isn't
-  isolated, or of more good detections than they number. They may come first, last or together. So if
-  they're the only false ones, one needs two good detections against it, and two together need at
-  most three each.
-- The same is true of any number of isolated false detections that each stand between two good ones,
-  out of reach of both.
+  any false detections that are all linked to each other have against them a detection that isn't
+  isolated, or more good detections than they number. Two detections are linked if possible moves lead
+  from one to the other, straight or by way of some in between, and a good one is against the false
+  ones unless it's linked to them all. Where every range is 0, linked is just the same as in reach.
+  The false ones may come first, last or together. So if they're the only false ones, one needs two
+  good detections against it, and two together need at most three each.
+- Whatever the ranges, the same is true of any number of isolated false detections that each stand
+  between two good ones, out of reach of both.
 
 **Saving**
 
@@ -151,7 +173,9 @@ Good detections that are isolated may be discarded if they don't outvote the fal
 one isn't isolated, or if the good ones themselves need more than the top speed. The proofs take the
 CSV library's claims as given. These are only tested:
 
-- Turning a cell's text into a time or a km, and the options into a top speed and a gap.
+- Turning a cell's text into a time, a km or a range, including a blank range, and the options into
+  a top speed, a gap and a range.
+- That with every range 0, the results are those of the rules without ranges.
 - That sound stations and clock checks are accepted, and the message for each mistake.
 - The warnings about clock checks.
 - The choice by least effort, which kept detection a reason names, and the order of detections at
@@ -162,5 +186,6 @@ CSV library's claims as given. These are only tested:
 
 src/model.tests compares both files and the summary, whole, with a model that tries every choice of
 discards. It draws receivers with one to four checks, times outside the checks, drifts that need
-rounding, and logs that overlap. test/season.py checks that the built program recovers a simulated
-season from 800,000 detections.
+rounding, and logs that overlap, each with ranges and without. test/season.py checks that the built
+program recovers a simulated season from 800,000 detections, and test/dam.py does the same for 300
+fish that pass stations which overlap.

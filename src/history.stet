@@ -102,6 +102,7 @@ fn from_track(track: [Detection], limits: Limits) -> History {
     if visit.origin is some(from) { may_stand(from, visit.arrival(), track, limits) }
   }
 
+  // If every detection is judged fit to keep, none is discarded.
   claim result.discards.is_empty()
     or screening.judge(track, limits).any(verdict => verdict is not :kept)
 

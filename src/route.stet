@@ -128,8 +128,8 @@ pub fn longest(track: [Detection], limits: Limits) -> List<Int> {
   stops
 }
 
-// Returns the best approach to the first stop that doesn't have one yet. It mustn't
-// assume that a fish which can go by way of a stop can skip it.
+// Returns the best approach to the first stop that doesn't have one yet. It mustn't assume that a
+// fish which can go by way of a stop can skip it, since that's false of a stop with a range.
 fn best_approach(
   track: [Detection],
   isolated: [Bool],
