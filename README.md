@@ -150,8 +150,8 @@ These are proved for every input, of a run that doesn't crash or run out of memo
   discards would keep the rules.
 - No impossible move is left with an isolated detection at either end.
 - A visit is found to be `disputed`, or `enclosed`, exactly when its rule above says.
-- If the good detections make a possible journey and the false ones are isolated, then all the false
-  ones are discarded and all the good ones survive, as long as the good ones outvote them. That is,
+- If the good detections are all in reach of each other and the false ones are isolated, then the false
+  ones are all discarded and the good ones all survive, as long as the good ones outvote them. That is,
   any false detections that are all linked to each other have against them a detection that isn't
   isolated, or more good detections than they number. Two detections are linked if possible moves lead
   from one to the other, straight or by way of some in between, and a good one is against the false
