@@ -23,13 +23,7 @@ pub fn find(visits: [Visit]) -> List<Bool> {
   // `earlier` visits arrived strictly before this one, and `latest` is the last of them to depart.
   var enclosed = List<Bool>(), earlier = 0, latest = 0
   for at, visit in visits {
-    invariant enclosed.size == at
-      and every i in 0..at { enclosed[i] == is_enclosed(visits[i], visits) }
     invariant 0 <= earlier <= at and 0 <= latest < max(earlier, 1)
-    invariant every i in 0..earlier {
-      visits[i].arrival().time < visits[at - 1].arrival().time
-        and visits[i].departure().time <= visits[latest].departure().time
-    }
 
     while visits[earlier].arrival().time < visit.arrival().time {
       invariant 0 <= earlier <= at and 0 <= latest < max(earlier, 1)

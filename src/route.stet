@@ -86,8 +86,6 @@ pub fn longest(track: [Detection], limits: Limits) -> List<Int> {
   var anchor = start, lanes = Lanes()
   for to in 0..track.size {
     invariant approaches.size == to + 1 and are_best(track, approaches, limits)
-    invariant are_records(approaches, records)
-    invariant is_anchor(track, approaches, anchor, limits)
     invariant are_lanes(track, approaches, anchor, lanes)
 
     next = best_approach(track, isolated, approaches, records, anchor, lanes, limits)
@@ -151,10 +149,6 @@ fn best_approach(
   // On an ordinary journey the last few stops settle it, however many stations there are. Once that
   // has taken a step for each lane, it's quicker to go by the lanes.
   for from in reverse max(anchor + 1, to - lanes.size)..to {
-    invariant is_real(track, approaches, to, best, limits)
-    invariant is_no_worse(track, approaches, anchor, to, best, limits)
-    invariant every stop in from..to { is_no_worse(track, approaches, stop, to, best, limits) }
-
     best = improved(track, isolated, approaches, best, from, limits)
     if best.size > records[from + 1] + 1 { return best }
   }

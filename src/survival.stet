@@ -53,6 +53,8 @@ pub proof fn only_ranges_link(track: [Detection], from: Int, to: Int, limits: Li
     }
   } by {
     only_ranges_link(track, from, via, limits)
+
+    // The fish was at the station itself, so it could have passed `via` unheard.
     detections.reach_carries_on(track[from], track[via], track[to], limits)
   }
 }

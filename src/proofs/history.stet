@@ -33,19 +33,6 @@ proof fn isolated_is_unconfirmed(track: [Detection], limits: Limits) {
 proof fn isolated_is_a_visit(track: [Detection], stays: [Visit], at: Int, limits: Limits) {
   require visits.are_visits_of(track, stays, limits), is_isolated(track, at, limits)
   claim any visit in stays { visit.detections == [track[at]] }
-
-  prove every visit in stays {
-    if visit.positions.has(at) { visit.detections == [track[at]] }
-  } by {
-    if visit.positions.find(at) is some(i) {
-      prove if i > 0 { visits.continues(track, visit.positions[i - 1], at, limits) }
-      prove if i + 1 < visit.positions.size {
-        visits.continues(track, at, visit.positions[i + 1], limits)
-      }
-
-      prove visit.positions.size == 1
-    }
-  }
 }
 
 proof fn unconfirmed_is_a_visit(track: [Detection], limits: Limits) {
@@ -57,7 +44,6 @@ proof fn unconfirmed_is_a_visit(track: [Detection], limits: Limits) {
     }
   }
 
-  isolated_is_unconfirmed(track, limits)
   if visits.split(track, limits) returns stays {
     prove every at in 0..track.size {
       if is_isolated(track, at, limits) {

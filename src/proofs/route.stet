@@ -98,6 +98,7 @@ proof fn lane_is_ordered(track: [Detection], approaches: [Approach], lane: [Int]
   claim every i in 0..lane.size, j in 0..i {
     approaches[lane[j] + 1].size < approaches[lane[i] + 1].size
   } by {
+    // The fish could have stayed there from the one to the other.
     prove is_leg(track, lane[j], lane[i], limits)
   }
 

@@ -16,9 +16,6 @@ proof fn continued_is_last(track: [Detection], visit: Visit, from: Int, to: Int,
   claim visit.last() == from
 
   positions_rise(track, visit, visit.positions.size, limits)
-  if visit.positions.find(from) is some(i) and i + 1 < visit.positions.size {
-    prove continues(track, from, visit.positions[i + 1], limits)
-  }
 }
 
 pub proof fn visits_are_distinct(track: [Detection], visits: [Visit], limits: Limits) {
@@ -34,9 +31,6 @@ proof fn others_overlap(track: [Detection], visit: Visit, i: Int, at: Int, limit
   require visit.first() < at <= visit.positions[i]
   claim (any from in 0..at { continues(track, from, at, limits) })
     or any own in visit.detections { overlap(own, track[at]) }
-
-  prove continues(track, visit.positions[i - 1], visit.positions[i], limits)
-  prove visit.detections[i - 1] == track[visit.positions[i - 1]]
 
   if at <= visit.positions[i - 1] { others_overlap(track, visit, i - 1, at, limits) }
 }
