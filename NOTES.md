@@ -15,22 +15,29 @@ None.
 4. No isolated detection that needs an impossible speed is left in a history, and the good
    detections on either side of it survive, within the limits that README.md gives.
 5. No detection vanishes: each is in exactly one visit, or in the list of discards.
-6. A run never overwrites one of its inputs, or leaves histories beside another run's discards.
+6. A run never overwrites or removes one of its inputs, or leaves histories beside another run's
+   discards. The list of tags is an input, and unlisted.csv holds histories.
 7. A visit is marked `disputed` exactly when the discards whose reasons name one of its detections
    number at least two, and at least as many as its own detections.
 8. If, by the corrected times, a fish never exceeds the top speed and is only heard within range, none
    of its detections is discarded and no visit is `too_fast`.
 9. A fish's visits only run at once if their stations overlap.
 10. With every range 0, ranges change no result: no stations overlap, even at one km, no visit is
-    `enclosed`, and the summary has three lines.
+    `enclosed`, and the summary has no line for enclosed visits.
+11. With `--tags`, each row that histories.csv would have without it appears once, unchanged: in
+    histories.csv if its tag is listed, and otherwise in unlisted.csv.
+12. The list of tags never changes discards.csv.
 
 ## Other rules
 
 - One bad row stops the run before anything is saved, and the message names its file and line. That
   includes a receiver that isn't in the stations file, whether it's in a log or in a clock check.
 - A row is bad unless it has a cell for each heading, even in the columns that are ignored.
-- In a log or a clock file, a CR or an LF in any cell or heading makes a bad row. The message gives
-  the line where that row begins and suggests a stray quote, as it does for a quote that isn't closed.
+- In a log, a clock file or a list of tags, a CR or an LF in any cell or heading makes a bad row. The
+  message gives the line where that row begins and suggests a stray quote, as it does for a quote
+  that isn't closed.
+- An empty line isn't a row, so even in a list with one column it's skipped, and isn't a blank tag.
+- The list is read after the clock checks and before the logs, so a mistake in it is found promptly.
 - An option that's given twice is refused, so all the clock checks have to be in one file.
 - A receiver's checks are refused unless its time and the true time both rise from each to the next.
 - Clock warnings come once the clock file is accepted, so they're given even if a log is then refused.
@@ -48,4 +55,8 @@ None.
 - A visit is marked `outside_clock_checks` if any of its times is an estimate, or that of the fish's
   last kept detection before it is, since its speed is measured from then.
 - A cell that a spreadsheet would run as a formula is written with a `'` before it.
-- A run replaces the folder's last results. If it's cut short, histories.csv may be missing.
+- A cell in the list that has such a `'` names its tag both with the mark and without, so that old
+  histories list the fish that they hold. It counts as one listed tag, which is heard if either is.
+- A run replaces the folder's last results. If it's cut short, histories.csv may be missing, and
+  then unlisted.csv may be too.
+- A run without `--tags` removes the folder's unlisted.csv, unless that file is one of its inputs.
