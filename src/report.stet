@@ -2,7 +2,7 @@
 import csv
 import ./clock { Check }
 import ./detections { Detection, Limits, distance, interval, overlap }
-import ./history { Discard }
+import ./history { Discard, History }
 import ./river { River }
 import ./season { Fish, Season }
 import ./times
@@ -10,8 +10,11 @@ import ./visits { Visit }
 
 pub data Report { histories: Text, discards: Text, summary: Text }
 
+// A file of histories, with the totals of the fish that are in it.
+data Sheet { text: Text, totals: Totals }
+
 data Totals {
-  fish: Int,
+  fish: Int = 0,
   visits: Int = 0,
   kept: Int = 0,
   discarded: Int = 0,
@@ -39,9 +42,14 @@ const discard_columns: List<Text> = [
 
 pub fn write(take season: Season, limits: Limits) -> Report {
   (river, rows_read) = (season.river, season.rows_read())
-  (histories, discards, totals) = tabulate(river, season.into_fish(limits), limits)
+  all_fish = season.into_fish(limits)
+  sheet = tabulate_histories(river, all_fish, limits)
   has_ranges = river.stations.any(station => station.range > 0)
-  Report { histories, discards, summary: totals.summary(rows_read, has_ranges) }
+  Report {
+    histories: sheet.text,
+    discards: tabulate_discards(river, all_fish, limits),
+    summary: sheet.totals.summary(rows_read, has_ranges),
+  }
 }
 
 // Both files are the same to the byte, whichever log is read first. They don't even depend on which
@@ -76,31 +84,50 @@ fn clock_warning(receiver: Str, from: Check, to: Check) -> Text {
     + "between its checks at {times.format(from.actual)} and {times.format(to.actual)}"
 }
 
-// Returns the histories, the discards and their totals.
-fn tabulate(river: River, all_fish: [Fish], limits: Limits) -> (Text, Text, Totals) {
-  var histories = new_table(history_columns), discards = new_table(discard_columns)
-  var totals = Totals { fish: all_fish.size }
+fn tabulate_histories(river: River, all_fish: [Fish], limits: Limits) -> Sheet {
+  var sheet = Sheet { text: history_headings(), totals: Totals {} }
   for fish in all_fish {
-    for at, visit in fish.history.visits {
-      notes = Notes {
-        is_too_fast: visit.is_too_fast(limits),
-        is_disputed: fish.history.disputed[at],
-        is_enclosed: fish.history.enclosed[at],
-        is_estimate: depends_on_estimate(visit),
-      }
-
-      histories.write_row(visit_row(river, fish.tag, at + 1, visit, notes))
-      totals.add_visit(visit, notes)
-    }
-
-    for discard in fish.history.discards {
-      discards.write_row(discard_row(river, fish.tag, discard, limits))
-    }
-
-    totals.discarded += fish.history.discards.size
+    sheet.text.add(history_rows(river, fish, limits))
+    sheet.totals.add_fish(fish.history, limits)
   }
 
-  (histories.take_text(), discards.take_text(), totals)
+  sheet
+}
+
+fn history_headings() -> Text {
+  var writer = new_writer()
+  writer.write_row(history_columns)
+  writer.take_text()
+}
+
+fn history_rows(river: River, fish: Fish, limits: Limits) -> Text {
+  var writer = new_writer()
+  for at, visit in fish.history.visits {
+    writer.write_row(visit_row(river, fish.tag, at + 1, visit, notes_on(fish.history, at, limits)))
+  }
+
+  writer.take_text()
+}
+
+fn tabulate_discards(river: River, all_fish: [Fish], limits: Limits) -> Text {
+  var writer = new_writer()
+  writer.write_row(discard_columns)
+  for fish in all_fish {
+    for discard in fish.history.discards {
+      writer.write_row(discard_row(river, fish.tag, discard, limits))
+    }
+  }
+
+  writer.take_text()
+}
+
+fn notes_on(its_history: History, at: Int, limits: Limits) -> Notes {
+  Notes {
+    is_too_fast: its_history.visits[at].is_too_fast(limits),
+    is_disputed: its_history.disputed[at],
+    is_enclosed: its_history.enclosed[at],
+    is_estimate: depends_on_estimate(its_history.visits[at]),
+  }
 }
 
 // A visit's speed, and whether that's too fast, depend on when the fish was last heard before it.
@@ -110,11 +137,7 @@ fn depends_on_estimate(visit: Visit) -> Bool {
 }
 
 // These files get opened in spreadsheets, so a garbled tag mustn't run there as a formula.
-fn new_table(columns: [Text]) -> csv.Writer {
-  var writer = csv.Writer.for_people(',', line_ending: :lf)
-  writer.write_row(columns)
-  writer
-}
+fn new_writer() -> csv.Writer { csv.Writer.for_people(',', line_ending: :lf) }
 
 fn visit_row(river: River, tag: Str, number: Int, visit: Visit, notes: Notes) -> List<Text> {
   arrival = visit.arrival()
@@ -186,6 +209,12 @@ fn Notes.text(self) -> Text {
   if @is_enclosed { words.push("enclosed") }
   if @is_estimate { words.push("outside_clock_checks") }
   words.join(" ")
+}
+
+fn Totals.add_fish(edit self, its_history: History, limits: Limits) {
+  @fish += 1
+  @discarded += its_history.discards.size
+  for at, visit in its_history.visits { @add_visit(visit, notes_on(its_history, at, limits)) }
 }
 
 fn Totals.add_visit(edit self, visit: Visit, notes: Notes) {
