@@ -6,6 +6,7 @@ import ./report { Report }
 import ./river
 import ./rows { Problem }
 import ./season { Season }
+import ./tags
 
 // A fish covers 1 km in two ticks, and two ticks is the longest silence within a visit.
 const tick_ms = 500_000
@@ -41,6 +42,7 @@ fn range_of(receiver: Receiver, ranges: Ranges) -> Int {
 }
 
 type Tag = a | b
+type Listed = a | b | never_heard | also_never_heard
 type Tick = Int where 0 <= it <= 20
 data Ping { tag: Tag, tick: Tick, receiver: Receiver }
 type Pings = List<Ping> where it.size <= 10
@@ -100,12 +102,12 @@ fn input_files(pings: [Ping], drifts: [Drift; 6], ranges: Ranges) -> [Text; 3] {
 }
 
 // The files are the stations, the clock checks and then the logs.
-fn report_of(files: [Text]) -> Report {
+fn report_of(files: [Text], list: Text? = none) -> Report {
   var surveyed = river.read_stations(files[0])
   surveyed.read_clocks(files[1])
   var heard = Season(surveyed)
   for log in files[2..] { heard.read_log(log) }
-  report.write(heard, limits)
+  report.write(heard, limits, list.map(text => tags.read_list(text)))
 }
 
 fn apart(a: Heard, b: Heard) -> Int { 1000 * (a.receiver.km - b.receiver.km).abs() }
@@ -240,7 +242,21 @@ fn model_discard(row: Heard, kept: [Heard], earlier: Int) -> Text {
     + "isolated: {reason},{notes(false, false, false, [row, conflict])}\n"
 }
 
-fn model_report(log: [Heard], ranges: Ranges) -> Report {
+fn is_own(tag: Str, list: List<Listed>?) -> Bool {
+  listed = list else return true
+  listed.any(entry => entry.name == tag)
+}
+
+fn model_tags_line(log: [Heard], list: List<Listed>?) -> Text {
+  listed = list else return ""
+  unheard =
+    Listed.all.count(entry => listed.has(entry) and not log.any(row => row.tag.name == entry.name))
+  strangers = Tag.all.count(tag => log.any(row => row.tag == tag) and not is_own(tag.name, list))
+  "Tags: {unheard} listed but not heard, {strangers} heard but not listed\n"
+}
+
+fn model_report(log: [Heard], ranges: Ranges, list: List<Listed>? = none) -> Report {
+  var unlisted = List<Text>()
   var visits = List<Text>(), discards = List<Text>(), fish = 0, kept_count = 0, repeats = 0
   for tag in Tag.all {
     heard = log.filter(row => row.tag == tag)
@@ -258,8 +274,14 @@ fn model_report(log: [Heard], ranges: Ranges) -> Report {
       }
     }
 
-    visits.append(model_visits(kept, discards.filter(row => row.starts_with("{tag.name},"))))
-    if not heard.is_empty() { fish += 1 }
+    its_visits = model_visits(kept, discards.filter(row => row.starts_with("{tag.name},")))
+    if is_own(tag.name, list) {
+      visits.append(its_visits)
+      if not heard.is_empty() { fish += 1 }
+    } else {
+      unlisted.append(its_visits)
+    }
+
     kept_count += kept.size
     repeats += heard.size - track.size
   }
@@ -269,15 +291,17 @@ fn model_report(log: [Heard], ranges: Ranges) -> Report {
   estimates = visits.count(visit => visit.contains("outside_clock_checks"))
   enclosed = visits.count(visit => visit.contains("enclosed"))
   has_ranges = Receiver.all.any(receiver => range_of(receiver, ranges) > 0)
+  headings = "tag,visit,station,km,arrived,departed,detections,speed_m_s,notes\n"
   Report {
-    histories: "tag,visit,station,km,arrived,departed,detections,speed_m_s,notes\n"
-      + visits.join(""),
+    histories: headings + visits.join(""),
+    unlisted: if list is none { none } else { headings + unlisted.join("") },
     discards: "tag,station,km,time,receiver,receiver_time,reason,notes\n" + discards.join(""),
     summary: "Fish: {fish}\n"
       + "Detections: {kept_count} kept, {discards.size} discarded, {repeats} repeated\n"
       + "Visits: {visits.size}, with {too_fast} marked too_fast, {disputed} marked disputed "
       + "and {estimates} marked outside_clock_checks\n"
-      + if has_ranges { "Enclosed visits: {enclosed}\n" } else { "" },
+      + (if has_ranges { "Enclosed visits: {enclosed}\n" } else { "" })
+      + model_tags_line(log, list),
   }
 }
 
@@ -334,12 +358,13 @@ fn model_correct(loose: LoosePing, checks: [Check], ranges: Ranges) -> Heard {
   }
 }
 
-test "the report matches the model, wherever the checks fall and however the logs overlap" (
+test "the report matches the model, for any checks, overlap of logs and list of tags" (
   pings: LoosePings,
   checks: [Checks; 6],
   cut: u8,
   overlap: u8,
   drawn: Ranges,
+  listed: List<Listed>,
 ) {
   ranges = each(no_ranges, drawn)
   var clocks = "receiver,receiver_time,true_time\n"
@@ -357,6 +382,10 @@ test "the report matches the model, wherever the checks fall and however the log
   expected = model_report(first + second, ranges)
   expect report_of([stations_file(ranges), clocks, log_file(first), log_file(second)]) == expected
   expect report_of([stations_file(ranges), clocks, log_file(second), log_file(first)]) == expected
+
+  list_file = "tag\n" + listed.map(entry => "{entry.name}\n").join("")
+  expect report_of([stations_file(ranges), clocks, log_file(first), log_file(second)], list_file)
+    == model_report(first + second, ranges, listed)
 }
 
 type File = Int where 0 <= it < 3

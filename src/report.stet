@@ -5,13 +5,15 @@ import ./detections { Detection, Limits, distance, interval, overlap }
 import ./history { Discard, History }
 import ./river { River }
 import ./season { Fish, Season }
+import ./tags { TagList }
 import ./times
 import ./visits { Visit }
 
-pub data Report { histories: Text, discards: Text, summary: Text }
+// `unlisted` is none if there's no list of tags.
+pub data Report { histories: Text, unlisted: Text?, discards: Text, summary: Text }
 
 // A file of histories, with the totals of the fish that are in it.
-data Sheet { text: Text, totals: Totals }
+data Sheet { text: Text, totals: Totals = Totals {} }
 
 data Totals {
   fish: Int = 0,
@@ -40,24 +42,34 @@ const discard_columns: List<Text> = [
   "tag", "station", "km", "time", "receiver", "receiver_time", "reason", "notes",
 ]
 
-pub fn write(take season: Season, limits: Limits) -> Report {
+// Without a list, every tag is one of the study's own.
+pub fn write(take season: Season, limits: Limits, list: TagList? = none) -> Report {
   (river, rows_read) = (season.river, season.rows_read())
   all_fish = season.into_fish(limits)
-  sheet = tabulate_histories(river, all_fish, limits)
+  (own, others) = tabulate_histories(river, all_fish, limits, list)
   has_ranges = river.stations.any(station => station.range > 0)
+  var summary = own.totals.summary(others.totals, rows_read, has_ranges)
+  if list is some(listed) {
+    unheard = listed.count_unheard(all_fish.map(fish => fish.tag))
+    summary.add("Tags: {unheard} listed but not heard, {others.totals.fish} heard but not listed\n")
+  }
+
   Report {
-    histories: sheet.text,
+    histories: own.text,
+    unlisted: if list is none { none } else { others.text },
     discards: tabulate_discards(river, all_fish, limits),
-    summary: sheet.totals.summary(rows_read, has_ranges),
+    summary,
   }
 }
 
-// Both files are the same to the byte, whichever log is read first. They don't even depend on which
+// The files are the same to the byte, whichever log is read first. They don't even depend on which
 // log a row is in, or how often it's repeated.
-pub proof fn reading_order_is_ignored(a: Season, b: Season, limits: Limits) {
+pub proof fn reading_order_is_ignored(a: Season, b: Season, limits: Limits, list: TagList?) {
   require season.have_same_rows(a, b)
-  claim if write(a, limits) returns first and write(b, limits) returns second {
-    first.histories == second.histories and first.discards == second.discards
+  claim if write(a, limits, list) returns first and write(b, limits, list) returns second {
+    first.histories == second.histories
+      and first.unlisted == second.unlisted
+      and first.discards == second.discards
   }
 
   season.same_rows_give_same_fish(a, b, limits)
@@ -84,14 +96,21 @@ fn clock_warning(receiver: Str, from: Check, to: Check) -> Text {
     + "between its checks at {times.format(from.actual)} and {times.format(to.actual)}"
 }
 
-fn tabulate_histories(river: River, all_fish: [Fish], limits: Limits) -> Sheet {
-  var sheet = Sheet { text: history_headings(), totals: Totals {} }
+// Returns the histories of the study's own fish, and then those of the others.
+fn tabulate_histories(
+  river: River,
+  all_fish: [Fish],
+  limits: Limits,
+  list: TagList?,
+) -> (Sheet, Sheet) {
+  var own = Sheet { text: history_headings() }, others = Sheet { text: history_headings() }
   for fish in all_fish {
+    edit sheet = if list is some(listed) and not listed.has(fish.tag) { others } else { own }
     sheet.text.add(history_rows(river, fish, limits))
     sheet.totals.add_fish(fish.history, limits)
   }
 
-  sheet
+  (own, others)
 }
 
 fn history_headings() -> Text {
@@ -226,12 +245,14 @@ fn Totals.add_visit(edit self, visit: Visit, notes: Notes) {
   if notes.is_estimate { @estimated += 1 }
 }
 
-fn Totals.summary(self, rows_read: Int, has_ranges: Bool) -> Text {
+// Only the line about detections counts the other tags too.
+fn Totals.summary(self, others: Totals, rows_read: Int, has_ranges: Bool) -> Text {
+  (kept, discarded) = (@kept + others.kept, @discarded + others.discarded)
   marks = "{@too_fast} marked too_fast, {@disputed} marked disputed "
     + "and {@estimated} marked outside_clock_checks"
   lines = """
     Fish: {@fish}
-    Detections: {@kept} kept, {@discarded} discarded, {rows_read - @kept - @discarded} repeated
+    Detections: {kept} kept, {discarded} discarded, {rows_read - kept - discarded} repeated
     Visits: {@visits}, with {marks}
 
     """
