@@ -8,6 +8,7 @@ import ./results
 import ./river
 import ./rows { Problem }
 import ./season { Season }
+import ./tags
 
 type Speed = Decimal(3) where it > 0, "has to be above 0"
 type Gap = Duration where it >= 0s, "can't be negative"
@@ -21,6 +22,7 @@ data Options {
   top_speed: Speed,     // the fastest that a fish can travel, in meters per second
   visit_gap: Gap = 1h,  // a longer silence ends a visit
   range: Range = 0,     // how far a station hears, unless it has a range_m
+  tags: cli.File?,      // CSV with the column tag. Other tags' histories go in unlisted.csv
   out: cli.File,        // the folder for histories.csv and discards.csv
 }
 
@@ -52,8 +54,8 @@ fn read<T: Owned>(file: cli.File, parse: fn(Str) -> T fails Problem) -> T fails 
   }
 }
 
-fn protect_input(file: cli.File, out: cli.File) {
-  is_at_risk = results.would_replace(out.path(), file.path()) catch e {
+fn protect_input(file: cli.File, out: cli.File, has_list: Bool) {
+  is_at_risk = results.would_replace(out.path(), file.path(), has_list) catch e {
     fail Failure { fault: :cannot_read, message: e.unquoted() }
   }
 
@@ -71,7 +73,7 @@ spec fn was_read(file: cli.File, contents: Text) -> Bool {
 fn run(options: Options) -> Text {
   // The report is written from the stations and the clock checks that were named, and from every
   // log.
-  claim before report.write(heard, _) {
+  claim before report.write(heard, _, _) {
     heard.is_whole
       and heard.logs.size == options.logs.size
       and (every i, log in options.logs { was_read(log, heard.logs[i]) })
@@ -85,20 +87,26 @@ fn run(options: Options) -> Text {
   }
 
   // Nothing is saved until each input has been found not to be one of the results.
-  claim before results.save(folder, finished) {
+  claim before results.save(folder, finished, protected) {
     report.write returned finished
-      and every file in [options.stations, options.clocks] + options.logs {
-        results.would_replace(folder, file.path()) returned false
+      and protected
+        == [options.stations, options.clocks]
+          + options.logs
+          + (if options.tags is some(file) { [file] } else { [] })
+      and every file in protected {
+        results.would_replace(folder, file.path(), finished.unlisted is not none) returned false
       }
   }
 
-  inputs = [options.stations, options.clocks] + options.logs
+  has_list = options.tags is not none
+  var inputs = [options.stations, options.clocks] + options.logs
+  if options.tags is some(file) { inputs.push(file) }
   for at, file in inputs {
     invariant every i in 0..at {
-      results.would_replace(options.out.path(), inputs[i].path()) returned false
+      results.would_replace(options.out.path(), inputs[i].path(), has_list) returned false
     }
 
-    protect_input(file, options.out)
+    protect_input(file, options.out, has_list)
   }
 
   var surveyed = read(options.stations, text => river.read_stations(text, options.range))
@@ -106,6 +114,8 @@ fn run(options: Options) -> Text {
 
   // These come before the logs are read, since a wrong check can be why a log is refused.
   for warning in report.clock_warnings(surveyed) { Log.line(system.unquoted_line(warning)) }
+
+  list = if options.tags is some(file) { read(file, text => tags.read_list(text)) } else { none }
 
   spec checked = surveyed
   var heard = Season(surveyed)
@@ -117,8 +127,8 @@ fn run(options: Options) -> Text {
   }
 
   limits = Limits { top_speed: options.top_speed.units, visit_gap: options.visit_gap.ms() }
-  finished = report.write(heard, limits)
-  results.save(options.out.path(), finished) catch e {
+  finished = report.write(heard, limits, list)
+  results.save(options.out.path(), finished, inputs) catch e {
     fail Failure { fault: :cannot_save, message: "the results weren't saved: {e.unquoted()}" }
   }
 

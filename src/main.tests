@@ -128,6 +128,7 @@ test "an input is never overwritten" with scenarios {
     ("--stations ./{name} --clocks clocks lake", stations),
     ("--stations stations --clocks ./{name} lake", clocks),
     ("--stations stations --clocks clocks weir ./{name}", lake),
+    ("--stations stations --clocks clocks --tags ./{name} weir", lake),
   )
   with_tool(() => {
     write_file(name, contents)
@@ -475,9 +476,9 @@ test "a fish only has to swim from one station's range to the next one's" with s
   })
 }
 
-// Returns the rows of histories.csv, with just the time of day for each time.
-fn visit_rows() -> List<Text> {
-  text = read_file("out/histories.csv") else panic("the histories weren't saved")
+// Returns the rows of a file of histories, with just the time of day for each time.
+fn visit_rows(name: Str = "histories") -> List<Text> {
+  text = read_file("out/{name}.csv") else panic("the histories weren't saved")
   text.lines()[1..].map(line => line.replace("2026-05-01T", "").replace(".000Z", ""))
 }
 
@@ -605,5 +606,199 @@ test "with every range 0 the results are as without ranges, whatever the option 
     first = saved()
     expect run_at_dam(by_turns(), dam_clocks()) == outcome
     expect saved() == first
+  })
+}
+
+fn run_with_list(list: Str, log: Str, range: Int = 0) -> CommandResult {
+  write_file("stations", dam_stations)
+  write_file("clocks", dam_clocks())
+  write_file("tags", list)
+  write_file("log", log)
+  run_command("{setup} --top-speed 2 --range {range} --tags tags log")
+}
+
+const no_marks = "with 0 marked too_fast, 0 marked disputed and 0 marked outside_clock_checks"
+const headings = "tag,visit,station,km,arrived,departed,detections,speed_m_s,notes\n"
+
+test "a tag that isn't listed has its history in unlisted.csv" with scenarios {
+  log = log_of([
+    ("R1", "00:00:00", "T1"),
+    ("R2", "02:00:00", "T1"),
+    ("R1", "00:30:00", "T2"),
+    ("R2", "02:00:07", "X9"),
+  ])
+  with_tool(() => {
+    expect run_with_list("tag\nT1\nT2\n", log) == CommandResult {
+      stdout: "Fish: 2\nDetections: 4 kept, 0 discarded, 0 repeated\nVisits: 3, {no_marks}\n"
+        + "Tags: 0 listed but not heard, 1 heard but not listed\n",
+    }
+
+    expect outline("histories") == ["T1 Release", "T1 Bend", "T2 Release"]
+    expect visit_rows("unlisted") == ["X9,1,Bend,10,02:00:07,02:00:07,1,,"]
+  })
+}
+
+test "the tagging sheet will do as the list" with scenarios {
+  sheet = "species,Tag,length_mm\ncoho,T1,121\ncoho, T2 ,\ncoho,T1,121\nchinook,T3,98\n"
+    + "chinook,T4,104\nchinook,T4,104\n"
+  log = log_of([
+    ("R1", "00:00:00", "T1"),
+    ("R2", "02:00:00", "T1"),
+    ("R1", "00:30:00", "T2"),
+    ("R1", "00:40:00", "t3"),
+  ])
+  with_tool(() => {
+    expect run_with_list(sheet, log) == CommandResult {
+      stdout: "Fish: 2\nDetections: 4 kept, 0 discarded, 0 repeated\nVisits: 3, {no_marks}\n"
+        + "Tags: 2 listed but not heard, 1 heard but not listed\n",
+    }
+
+    expect outline("unlisted") == ["t3 Release"]
+  })
+}
+
+test "old histories will do as the list, even if their tags look like formulas" with scenarios {
+  log = log_of([
+    ("R1", "00:00:00", "T1"),
+    ("R1", "00:00:00", "-A1"),
+    ("R1", "00:00:00", "'007"),
+    ("R1", "00:00:00", "A;=1"),
+  ])
+  with_tool(() => {
+    first = run_at_dam(log, dam_clocks())
+    histories = read_file("out/histories.csv") else panic("the histories weren't saved")
+    expect run_with_list(histories, log).stdout
+      == first.stdout + "Tags: 0 listed but not heard, 0 heard but not listed\n"
+    expect read_file("out/histories.csv") == histories
+  })
+}
+
+test "a tag that isn't listed is still judged, and its detections are counted" with scenarios {
+  log = log_of([
+    ("R1", "00:00:00", "T1"),
+    ("R1", "01:00:00", "X1"),
+    ("R1", "01:01:00", "X1"),
+    ("R1", "01:01:00", "X1"),
+    ("R5", "01:02:00", "X1"),
+    ("R2", "01:03:00", "X1"),
+    ("R2", "01:04:00", "X1"),
+  ])
+  with_tool(() => {
+    expect run_with_list("tag\nT1\n", log) == CommandResult {
+      stdout: "Fish: 1\nDetections: 5 kept, 1 discarded, 1 repeated\nVisits: 1, {no_marks}\n"
+        + "Tags: 0 listed but not heard, 1 heard but not listed\n",
+    }
+
+    expect outline("unlisted") == ["X1 Release", "X1 Bend too_fast"]
+    expect outline("discards") == ["X1 Mouth"]
+  })
+}
+
+test "only the listed tags' enclosed visits are counted" with scenarios {
+  log = log_of([
+    ("R3", "03:00:00", "T1"),
+    ("R4", "03:01:00", "T1"),
+    ("R3", "03:02:00", "T1"),
+    ("R3", "04:00:00", "X1"),
+    ("R4", "04:01:00", "X1"),
+    ("R3", "04:02:00", "X1"),
+  ])
+  with_tool(() => {
+    expect run_with_list("tag\nT1\n", log, range: 300) == CommandResult {
+      stdout: "Fish: 1\nDetections: 6 kept, 0 discarded, 0 repeated\nVisits: 2, {no_marks}\n"
+        + "Enclosed visits: 1\nTags: 0 listed but not heard, 1 heard but not listed\n",
+    }
+  })
+}
+
+test "with a list that has no rows, histories.csv has only its headings" with scenarios {
+  log = log_of([("R1", "00:00:00", "T1"), ("R2", "02:00:00", "T1"), ("R1", "00:30:00", "T2")])
+  with_tool(() => {
+    expect run_with_list("tag\n", log) == CommandResult {
+      stdout: "Fish: 0\nDetections: 3 kept, 0 discarded, 0 repeated\nVisits: 0, {no_marks}\n"
+        + "Tags: 0 listed but not heard, 2 heard but not listed\n",
+    }
+
+    expect read_file("out/histories.csv") == headings
+  })
+}
+
+test "with every tag listed, unlisted.csv has only its headings" with scenarios {
+  log = log_of_one([("R1", "00:00:00"), ("R2", "02:00:00")])
+  with_tool(() => {
+    expect run_with_list("tag\nT1\n", log) == CommandResult {
+      stdout: "Fish: 1\nDetections: 2 kept, 0 discarded, 0 repeated\nVisits: 2, {no_marks}\n"
+        + "Tags: 0 listed but not heard, 0 heard but not listed\n",
+    }
+
+    expect read_file("out/unlisted.csv") == headings
+  })
+}
+
+fn all_saved() -> (Text?, Text?, Text?) {
+  (read_file("out/histories.csv"), read_file("out/unlisted.csv"), read_file("out/discards.csv"))
+}
+
+test "a bad or unreadable list is refused, and so is an unlisted tag's bad row" with scenarios {
+  log = log_of([("R1", "00:00:00", "T1"), ("R9", "01:00:00", "X9")])
+  with_tool(() => {
+    expect run_command("{example} --tags lost") == refusal(2, "lost: no such file or folder")
+    expect run_with_list("tag,species\nT1,coho\n,coho\n", log_of_one([("R1", "00:00:00")]))
+      == refusal(1, "tags:3: tag is blank")
+    expect run_with_list("tag\nT1\n", log)
+      == refusal(1, "log:3: receiver R9 isn't in the stations file")
+    expect all_saved() == (none, none, none)
+  })
+}
+
+test "unlisted.csv never replaces an input" with scenarios {
+  inputs = each("--tags unlisted.csv lake", "--tags lake unlisted.csv")
+  with_tool(() => {
+    write_file("unlisted.csv", lake)
+    expect run_command("--stations stations --clocks clocks --top-speed 2 --out . {inputs}")
+      == refusal(
+        2,
+        "unlisted.csv is an input, and the results would replace it: choose another --out",
+      )
+    expect read_file("unlisted.csv") == lake.utf8_lossy()
+  })
+}
+
+test "a run without a list removes the last unlisted.csv, but not an input by that name"
+    with scenarios {
+  with_tool(() => {
+    expect run_command("{example} --tags lake").exit_code == 0
+    expect outline("unlisted") == ["A69-102 Estuary"]
+    expect run_command(example).exit_code == 0
+    expect read_file("out/unlisted.csv") is none
+    write_file("out/unlisted.csv", lake)
+    expect run_command("{example} out/unlisted.csv").exit_code == 0
+    expect read_file("out/unlisted.csv") == lake.utf8_lossy()
+  })
+}
+
+test "two runs at once don't mix their unlisted tags" with scenarios {
+  (listed, unlisted) = ("{example} --tags lake", "{setup} --top-speed 2 lake")
+  (first, second) = each((listed, unlisted), (unlisted, listed))
+  with_tool(() => check_concurrent(first, second))
+}
+
+test "whatever fails, unlisted tags are only found beside their own discards" with scenarios {
+  command = "{example}{each("", " --tags lake")}"
+  with_tool(() => {
+    expect run_command(command).exit_code == 0
+    new = all_saved()
+    expect run_command("{setup} --top-speed 2 --tags lake lake").exit_code == 0
+    earlier = all_saved()
+    var exit_code = 0
+    simulate(() => { exit_code = run_command(command).exit_code })
+    unfinished = [
+      earlier,
+      (none, earlier.1, earlier.2),
+      (none, none, earlier.2),
+      (none, none, new.2),
+      (none, new.1, new.2),
+    ]
+    expect all_saved() == new or (exit_code != 0 and unfinished.has(all_saved()))
   })
 }

@@ -1,45 +1,75 @@
 // Saves a report in the output folder.
+import cli
 import io
 import ./report { Report }
 
 pub const histories_name = "histories.csv"
+pub const unlisted_name = "unlisted.csv"
 pub const discards_name = "discards.csv"
 
 fn histories_in(folder: Path) -> Path { "{folder}/{histories_name}" }
+fn unlisted_in(folder: Path) -> Path { "{folder}/{unlisted_name}" }
 fn discards_in(folder: Path) -> Path { "{folder}/{discards_name}" }
 
 // Whether saving in this folder would replace the file.
-pub fn would_replace(folder: Path, file: Path) -> Bool {
+pub fn would_replace(folder: Path, file: Path, has_list: Bool) -> Bool {
   claim if succeeds and not result {
-    every output in [histories_in(folder), discards_in(folder)] {
+    (every output in [histories_in(folder), discards_in(folder)] {
       io.is_same_file(output, file) returned false
-    }
+    }) and (not has_list or io.is_same_file(unlisted_in(folder), file) returned false)
   }
 
-  io.is_same_file(histories_in(folder), file) or io.is_same_file(discards_in(folder), file)
+  io.is_same_file(histories_in(folder), file)
+    or io.is_same_file(discards_in(folder), file)
+    or (has_list and io.is_same_file(unlisted_in(folder), file))
 }
 
-// The old histories go first and the new ones come last. So if a run is cut short, any histories in
-// the folder still belong with the discards beside them.
-pub fn save(folder: Path, report: Report) {
-  claim never uses files except [io.make_folders, io.lock, io.remove, io.save]
-  claim before io.remove(path, _) { path == histories_in(folder) and io.lock returned _ }
-  claim before io.save(path, contents, durable) {
+// The old histories go first, listed or not, and the new ones come last. So if a run is cut short,
+// any histories in the folder still belong with the discards beside them.
+pub fn save(folder: Path, report: Report, inputs: [cli.File]) {
+  claim never uses files except [io.make_folders, io.lock, io.is_same_file, io.remove, io.save]
+  claim before io.remove(path, durable) {
     durable
-      and if io.save called {
-        path == histories_in(folder) and contents == report.histories and io.save returned _
+      and io.lock returned _
+      and if io.remove called {
+        path == unlisted_in(folder)
+          and every file in inputs { io.is_same_file(path, file.path()) returned false }
       } else {
-        path == discards_in(folder)
-          and contents == report.discards
-          and io.remove(durable: true) returned _
+        path == histories_in(folder)
       }
   }
 
-  claim if succeeds { io.save.calls.size == 2 and io.save never failed }
+  claim before io.save(_, _, durable) {
+    durable
+      and io.save never failed
+      and io.remove(histories_in(folder)) returned _
+      and (io.remove(unlisted_in(folder)) returned _ or any file in inputs {
+        io.is_same_file(unlisted_in(folder), file.path()) returned true
+      })
+  }
+
+  claim before io.save(path, contents, _) {
+    if io.save never called {
+      path == discards_in(folder) and contents == report.discards
+    } else if report.unlisted is some(unlisted) and io.save.calls.size == 1 {
+      path == unlisted_in(folder) and contents == unlisted and io.save returned _
+    } else {
+      path == histories_in(folder) and contents == report.histories and io.save returned _
+    }
+  }
+
+  claim if succeeds {
+    io.save.calls.size == (if report.unlisted is none { 2 } else { 3 }) and io.save never failed
+  }
 
   io.make_folders(folder)
   _lock = io.lock("{folder}/")
+
+  // A run without a list writes nothing by this name, so one of its inputs may have it.
+  is_input = inputs.any(file => io.is_same_file(unlisted_in(folder), file.path()))
   io.remove(histories_in(folder))
+  if not is_input { io.remove(unlisted_in(folder)) }
   io.save(discards_in(folder), report.discards)
+  if report.unlisted is some(unlisted) { io.save(unlisted_in(folder), unlisted) }
   io.save(histories_in(folder), report.histories)
 }
