@@ -88,3 +88,13 @@ for row, (tag, station, size, arrived, left) in zip(csv.DictReader(histories), t
     # The log's times and the corrections are both in whole milliseconds.
     assert abs(seconds(row["arrived"]) - arrived) < 0.002, row
     assert abs(seconds(row["departed"]) - left) < 0.002, row
+
+# The tagging sheet leaves out every third fish, and has seven that were never heard.
+listed = {f"T{fish:07}" for fish in range(fish_count + 7) if fish % 3 or fish >= fish_count}
+with open("tags.csv", "w") as sheet:
+    sheet.write("species,tag\n" + "".join(f"coho,{tag}\n" for tag in sorted(listed, reverse=True)))
+own, discards_with_list = run("listed", ["--tags", "tags.csv", *names])
+others = open("listed/unlisted.csv").read().splitlines()
+assert discards_with_list == discards
+assert own == histories[:1] + [row for row in histories[1:] if row.split(",")[0] in listed]
+assert others == histories[:1] + [row for row in histories[1:] if row.split(",")[0] not in listed]
