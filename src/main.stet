@@ -86,6 +86,17 @@ fn run(options: Options) -> Text {
       }
   }
 
+  // The histories are divided just if a list was named, and then by what's in that file.
+  claim before report.write(_, _, list) {
+    if options.tags is some(file) {
+      list is some(listed) and any io.read_text(path, _) returned text {
+        path == file.path() and listed.is_read_from(text)
+      }
+    } else {
+      list is none
+    }
+  }
+
   // Nothing is saved until each input has been found not to be one of the results.
   claim before results.save(folder, finished, protected) {
     report.write returned finished

@@ -44,6 +44,8 @@ const discard_columns: List<Text> = [
 
 // Without a list, every tag is one of the study's own.
 pub fn write(take season: Season, limits: Limits, list: TagList? = none) -> Report {
+  claim (result.unlisted is none) == (list is none)
+
   (river, rows_read) = (season.river, season.rows_read())
   all_fish = season.into_fish(limits)
   (own, others) = tabulate_histories(river, all_fish, limits, list)
@@ -75,6 +77,27 @@ pub proof fn reading_order_is_ignored(a: Season, b: Season, limits: Limits, list
   season.same_rows_give_same_fish(a, b, limits)
 }
 
+// A list only chooses which file each fish's rows go in. No row is lost, repeated, changed or put
+// out of order, and the discards stay as they are.
+pub proof fn list_only_divides_histories(heard: Season, limits: Limits, list: TagList) {
+  claim if write(heard, limits) returns whole
+      and write(heard, limits, list) returns divided
+      and heard.into_fish(limits) returns all_fish {
+    whole.histories.bytes == file_of(heard.river, all_fish, limits)
+      and divided.histories.bytes
+        == file_of(heard.river, all_fish.filter(fish => list.has(fish.tag)), limits)
+      and divided.unlisted is some(unlisted)
+      and unlisted.bytes
+        == file_of(heard.river, all_fish.filter(fish => not list.has(fish.tag)), limits)
+      and divided.discards == whole.discards
+  }
+}
+
+// The headings, and then the rows of each of these fish in turn.
+pub spec fn file_of(river: River, its_fish: [Fish], limits: Limits) -> [u8] {
+  history_headings().bytes + its_fish.flat_map(fish => history_rows(river, fish, limits).bytes)
+}
+
 // Returns a line for each suspect pair of clock checks, by receiver name and then by time.
 pub fn clock_warnings(river: River) -> List<Text> {
   var warnings = List<Text>()
@@ -103,14 +126,32 @@ fn tabulate_histories(
   limits: Limits,
   list: TagList?,
 ) -> (Sheet, Sheet) {
+  claim are_divided(result.0, result.1, river, all_fish, limits, list)
+
   var own = Sheet { text: history_headings() }, others = Sheet { text: history_headings() }
-  for fish in all_fish {
+  for at, fish in all_fish {
+    invariant are_divided(own, others, river, all_fish[..at], limits, list)
+
     edit sheet = if list is some(listed) and not listed.has(fish.tag) { others } else { own }
     sheet.text.add(history_rows(river, fish, limits))
     sheet.totals.add_fish(fish.history, limits)
   }
 
   (own, others)
+}
+
+spec fn are_divided(
+  own: Sheet,
+  others: Sheet,
+  river: River,
+  all_fish: [Fish],
+  limits: Limits,
+  list: TagList?,
+) -> Bool {
+  listed = list else return own.text.bytes == file_of(river, all_fish, limits)
+  own.text.bytes == file_of(river, all_fish.filter(fish => listed.has(fish.tag)), limits)
+    and others.text.bytes
+      == file_of(river, all_fish.filter(fish => not listed.has(fish.tag)), limits)
 }
 
 fn history_headings() -> Text {

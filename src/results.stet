@@ -24,6 +24,16 @@ pub fn would_replace(folder: Path, file: Path, has_list: Bool) -> Bool {
     or (has_list and io.is_same_file(unlisted_in(folder), file))
 }
 
+fn is_among(path: Path, inputs: [cli.File]) -> Bool {
+  for at, file in inputs {
+    invariant every i in 0..at { io.is_same_file(path, inputs[i].path()) returned false }
+
+    if io.is_same_file(path, file.path()) { return true }
+  }
+
+  false
+}
+
 // The old histories go first, listed or not, and the new ones come last. So if a run is cut short,
 // any histories in the folder still belong with the discards beside them.
 pub fn save(folder: Path, report: Report, inputs: [cli.File]) {
@@ -66,7 +76,7 @@ pub fn save(folder: Path, report: Report, inputs: [cli.File]) {
   _lock = io.lock("{folder}/")
 
   // A run without a list writes nothing by this name, so one of its inputs may have it.
-  is_input = inputs.any(file => io.is_same_file(unlisted_in(folder), file.path()))
+  is_input = is_among(unlisted_in(folder), inputs)
   io.remove(histories_in(folder))
   if not is_input { io.remove(unlisted_in(folder)) }
   io.save(discards_in(folder), report.discards)
