@@ -12,7 +12,8 @@ which stations each fish passed and when.
 
 `--top-speed` is in meters per second over the ground, so allow for the current. `--visit-gap` is the
 longest silence within a visit, such as `30m`, and is `1h` unless you give it. `--range` is how far a
-station hears, in whole meters from 0 to 100000, and is 0 unless you give it.
+station hears, in whole meters from 0 to 100000, and is 0 unless you give it. `--tags` names a list of
+the study's own tags, to keep their histories apart from garbled codes and other studies' fish.
 
 The exit code is 1 for a mistake in an input, 2 for a wrong option or a file that can't be read, and
 3 if the results can't be saved. Ten million detections take 3 to 4 seconds and 900 MB, or about
@@ -26,18 +27,23 @@ Each input is a UTF-8 CSV file with these headings, in any order. Other columns 
 |-|-|-|
 | `--stations` | `station`, `km`, `receiver` and, if you like, `range_m` | receiver. A station may have several |
 | `--clocks` | `receiver`, `receiver_time`, `true_time` | clock check. A receiver that heard anything needs at least one |
+| `--tags`, if you like | `tag` | tag of the study's. A tag may be repeated, and there may be no rows |
 | the logs | `receiver`, `time`, `tag` | detection, in any order and in any of the logs |
 
 Times look like `2026-05-01 06:30:00`. They may have a fraction and an offset such as `-08:00`, and
 are in UTC without one. `km` is the distance along the river from any one point. `range_m`
 overrides `--range` unless it's blank, and all of a station's rows have to give it the same range.
 
-A log or a clock file is refused if any cell has a line break in it, since a stray `"`, such as a
-ditto mark, would hide the rows down to the next one.
+The tagging sheet will do as the list of tags, and so will last season's histories, as long as this
+run's results won't replace them.
+
+A log, a clock file or a list is refused if any cell has a line break in it, since a stray `"`, such
+as a ditto mark, would hide the rows down to the next one.
 
 ## What comes out
 
-The `--out` folder gets two files, sorted by tag and then by time, with times in UTC.
+The `--out` folder gets two files, or three with `--tags`. They're sorted by tag and then by time,
+with times in UTC.
 
 **histories.csv** has a row for each visit, in order of their first detections. The move to a visit
 is measured from the fish's last kept detection before it, whichever visit that's in. `speed_m_s` is
@@ -50,8 +56,12 @@ that move's speed, and is blank if the two stations overlap.
     A69-101,4,Lake,60,2026-05-13T06:00:00.000Z,2026-05-13T06:30:00.000Z,2,0.287,
     A69-102,1,Estuary,0,2026-05-12T08:00:00.000Z,2026-05-12T08:00:00.000Z,1,,
 
-**discards.csv** has a row for each discarded detection, with its receiver, its logged and corrected
-times, and a reason such as this one:
+With `--tags`, it has only the listed tags, and **unlisted.csv** has the other tags' histories, with
+the same columns, to pass on to their owners. Either may have only its headings. A run without
+`--tags` removes an old unlisted.csv from the folder, since that wouldn't belong with the new results.
+
+**discards.csv** has a row for each discarded detection of any tag, listed or not, with its receiver,
+its logged and corrected times, and a reason such as this one:
 
     isolated: 56 km from Bridge at 2026-05-11T00:00:00.000Z in 300 s needs 186.667 m/s (top speed 2 m/s)
 
@@ -71,6 +81,11 @@ A summary is printed too:
     Visits: 5, with 0 marked too_fast, 0 marked disputed and 0 marked outside_clock_checks
 
 If any station's range is above 0, it has a fourth line, such as `Enclosed visits: 1`.
+
+With `--tags`, `Detections` counts every tag, while `Fish`, `Visits` and `Enclosed visits` count only
+what's in histories.csv. One more line comes last:
+
+    Tags: 2 listed but not heard, 1 heard but not listed
 
 ## The rules
 
@@ -108,6 +123,8 @@ If any station's range is above 0, it has a fourth line, such as `Enclosed visit
 - **Only moves between consecutive kept detections are judged.** So a detection at a station with a
   range can link two that are out of each other's reach, as if the fish had crossed that range in no
   time. All three are then kept with no `too_fast`, even if one of them is false.
+- **A false detection can stay because its station overlaps the one where the fish is.** The distance
+  between the two is 0, so no move between them is impossible.
 - **A receiver has one station, and one clock that only runs forward.** If it's moved or its clock is
   reset, give it a new name from then on.
 - **There's no warning** for a log that's cut short inside its last tag, or for a no-break space
@@ -125,9 +142,9 @@ These are proved for every input, of a run that doesn't crash or run out of memo
 - A log is accepted, whatever was read before it, if it's valid CSV with its three columns and no line
   break in a cell, and each row has a tag, a receiver with a clock check, and a time that can be read
   and corrected.
-- No log or clock file is accepted with a line break in any cell, even in a heading.
-- histories.csv and discards.csv are the same to the byte whichever log is read first, whichever log
-  a row is in, and however often it's repeated.
+- No log, clock file or list is accepted with a line break in any cell, even in a heading.
+- histories.csv, unlisted.csv and discards.csv are the same to the byte whichever log is read first,
+  whichever log a row is in, and however often it's repeated.
 
 **Clocks**
 
@@ -161,11 +178,22 @@ These are proved for every input, of a run that doesn't crash or run out of memo
 - Whatever the ranges, the same is true of any number of isolated false detections that each stand
   between two good ones, out of reach of both.
 
+**The list of tags**
+
+- A list is accepted if it's valid CSV with one `tag` column, no line break in a cell and no blank
+  tag. One with a blank tag never is.
+- A tag is listed exactly when a row of the file that `--tags` names has it, either as it was logged
+  or with the `'` that keeps a spreadsheet from running it. Where that `'` goes is only tested.
+- Each row that histories.csv would have without `--tags` appears once, unchanged and in the same
+  order: in histories.csv if its tag is listed, and otherwise in unlisted.csv. They have no other rows.
+- The list never changes discards.csv.
+
 **Saving**
 
-- Nothing is saved until each input has been found not to be one of the two results. The old
-  histories are then removed, the discards saved and the new histories saved, in that order, and no
-  other file is saved or removed.
+- Nothing is saved until each input, including the list, has been found not to be a file that the
+  run will write. The old histories.csv is then removed, and then the old unlisted.csv unless it's
+  an input. Then discards.csv, unlisted.csv (just if there's a list) and histories.csv are saved, in
+  that order. No other file is saved or removed.
 
 ### Where the proofs stop
 
@@ -184,8 +212,8 @@ CSV library's claims as given. These are only tested:
 - That a long run of isolated detections is judged promptly.
 - That the order of saving is enough when a run is killed, the disk fails or two runs overlap.
 
-src/model.tests compares both files and the summary, whole, with a model that tries every choice of
+src/model.tests compares the files and the summary, whole, with a model that tries every choice of
 discards. It draws receivers with one to four checks, times outside the checks, drifts that need
-rounding, and logs that overlap, each with ranges and without. test/season.py checks that the built
-program recovers a simulated season from 800,000 detections, and test/dam.py does the same for 300
-fish that pass stations which overlap.
+rounding, logs that overlap and lists of tags, each with ranges and without. test/season.py checks
+that the built program recovers a simulated season from 800,000 detections, and divides it by a
+tagging sheet. test/dam.py checks that it recovers 300 fish that pass stations which overlap.
