@@ -153,7 +153,8 @@ These are proved for every input, of a run that doesn't crash or run out of memo
   each other if no clock that runs forward could give them.
 - Correcting a clock never swaps two of its detections, even outside the checks. Nor are two
   receivers' detections swapped, if both are within their checks, both clocks drift steadily, and a
-  whole millisecond of true time lies between them.
+  whole millisecond of true time lies between them. That takes the logged times and the checks as
+  exact, so logs in whole seconds can't be trusted to order detections less than a second apart.
 
 **Histories**
 
@@ -167,23 +168,30 @@ These are proved for every input, of a run that doesn't crash or run out of memo
   discards would keep the rules.
 - No impossible move is left with an isolated detection at either end.
 - A visit is found to be `disputed`, or `enclosed`, exactly when its rule above says.
-- If the good detections are all in reach of each other and the false ones are isolated, then the false
-  ones are all discarded and the good ones all survive, as long as the good ones outvote them. That is,
-  any false detections that are all linked to each other have against them a detection that isn't
-  isolated, or more good detections than they number. Two detections are linked if possible moves lead
-  from one to the other, straight or by way of some in between, and a good one is against the false
-  ones unless it's linked to them all. Where every range is 0, linked is just the same as in reach.
-  The false ones may come first, last or together. So if they're the only false ones, one needs two
-  good detections against it, and two together need at most three each.
-- Whatever the ranges, the same is true of any number of isolated false detections that each stand
-  between two good ones, out of reach of both.
+
+**Good detections survive**
+
+Two detections are *in reach* if the fish could have swum from one to the other. Suppose that a fish's
+good detections are all in reach of each other, and its false ones are all isolated. Then every false
+one is discarded and every good one survives, in either of these cases:
+
+- Each false one comes directly between two good ones, and is out of reach of both.
+- The good ones outvote the false ones, wherever those fall. That is, every group of one or more false
+  ones that are in reach of each other has more good detections against it than it has members, or has
+  one against it that isn't isolated. A good one is against a group if it's out of reach of any member.
+  So if a fish has one false detection, two good ones against it are enough. If it has two, three
+  against each are enough.
+
+With ranges, two detections also count as in reach, for this vote, if possible moves lead from one to
+the other by way of detections in between.
 
 **The list of tags**
 
 - A list is accepted if it's valid CSV with one `tag` column, no line break in a cell and no blank
   tag. One with a blank tag never is.
-- A tag is listed exactly when a row of the file that `--tags` names has it, either as it was logged
-  or with the `'` that keeps a spreadsheet from running it. Where that `'` goes is only tested.
+- A tag is listed if a row of the file that `--tags` names has it, either as it was logged or in its
+  form for spreadsheets, and no other tag is. It's only tested that this form is what histories.csv
+  has: the same tag, with a `'` if a spreadsheet would run it.
 - Each row that histories.csv would have without `--tags` appears once, unchanged and in the same
   order: in histories.csv if its tag is listed, and otherwise in unlisted.csv. They have no other rows.
 - The list never changes discards.csv.
@@ -191,9 +199,10 @@ These are proved for every input, of a run that doesn't crash or run out of memo
 **Saving**
 
 - Nothing is saved until each input, including the list, has been found not to be a file that the
-  run will write. The old histories.csv is then removed, and then the old unlisted.csv unless it's
-  an input. Then discards.csv, unlisted.csv (just if there's a list) and histories.csv are saved, in
-  that order. No other file is saved or removed.
+  run will write.
+- Before anything is saved, the old histories.csv is removed, and then the old unlisted.csv unless
+  it's an input. Then discards.csv, unlisted.csv (only if there's a list) and histories.csv are saved,
+  in that order. No other file is saved or removed.
 
 ### Where the proofs stop
 
@@ -201,6 +210,8 @@ Good detections that are isolated may be discarded if they don't outvote the fal
 one isn't isolated, or if the good ones themselves need more than the top speed. The proofs take the
 CSV library's claims as given. These are only tested:
 
+- That the named files can be opened, and that a run with sound inputs goes on to save its results
+  in the `--out` folder, under those three names.
 - Turning a cell's text into a time, a km or a range, including a blank range, and the options into
   a top speed, a gap and a range.
 - That with every range 0, the results are those of the rules without ranges.
@@ -208,7 +219,8 @@ CSV library's claims as given. These are only tested:
 - The warnings about clock checks.
 - The choice by least effort, which kept detection a reason names, and the order of detections at
   one instant.
-- Writing the histories as rows, with their speeds, notes and reasons, and the summary.
+- That an impossible move which stands is always marked `too_fast`.
+- Writing the visits and discards as rows, with their times, speeds, notes and reasons, and the summary.
 - That a long run of isolated detections is judged promptly.
 - That the order of saving is enough when a run is killed, the disk fails or two runs overlap.
 
