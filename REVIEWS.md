@@ -61,3 +61,65 @@ ends earlier. Km 60 at 02:00 and 04:00 is kept over km 0 at 00:00 and 05:00.
 - Ten million detections took 3.7 s. With all of them in one log they took 1.3 GB, where README.md
   says 900 MB. Two million tags took 5.4 s, a million isolated detections of one tag at 500 stations
   5.6 s, and 20,000 logs 0.4 s.
+
+## 2027-01-06, at 5403376, a second look at the same code
+
+One more small bug, and a way for the stations file to give a wrong history, which is gap 1 below.
+I found no panic or slow case.
+
+### The bug
+
+**Running again makes private histories readable by everyone.** From the project's top, after
+`stet build`, with the usual umask of 022:
+
+    run() { tmp/main --stations example/stations.csv --clocks example/clocks.csv --top-speed 2 \
+      --tags example/logs/bridge.csv --out tmp/results example/logs/*.csv; }
+    run; chmod 600 tmp/results/*; run; ls -l tmp/results
+
+- The right answer is that all three files stay private. No page gives a rule for this, but the user
+  chose who may see where the fish are, and only asked for new results.
+- The program exits 0 with no warning. discards.csv is still `-rw-------`, but histories.csv and
+  unlisted.csv are now `-rw-r--r--`. It only matters if other users can reach the folder.
+
+### Gaps for the owner to decide
+
+Each follows from a rule that's written down, so they aren't counted as bugs. All but the last give
+exit 0 and no warning. The top speed is 2 m/s, and dates are in 2026.
+
+1. **Ditto marks in the stations file can put a receiver at the wrong station.** With this file, a
+   fish that R3 heard at Lake is reported at Bridge, 56 km away, with no note:
+
+       station,km,model,receiver
+       Estuary,0,VR2W,R1
+       Bridge,4,",R2
+       Lake,60,",R3
+
+   It needs R2 to have no clock check and no detections, as when it was lost. Otherwise the run is
+   refused, as the first review saw. The ticket on ditto marks left the stations file as it was.
+2. **A check that's an hour out gets no warning if the checks are over 41 days apart.** A fish passes
+   km 0, 4 and 4.5 on May 1, at 00:00, 01:00 and 01:10. The clock at km 4 is right, and is checked on
+   March 1 and June 1, but June's true time is written in summer time. The history goes 0, 4.5, 4, with
+   no note, so the fish seems to turn around.
+3. **Two checks close together set the rate for the whole season.** If that clock's only checks are five
+   minutes apart on April 1, and it's read one second low at the second, the same detection moves by
+   2 h 25 min and the fish turns around again. If its only check has the wrong month, the detection
+   moves by 30 days. Both get just `outside_clock_checks`, as a good estimate does.
+4. **One ping in two exports can confirm itself.** A false one at km 60 at 00:30:00.400 is discarded,
+   between good ones at km 0 at 00:00 and km 4 at 01:00. Add a log that has it in whole seconds, and it
+   stays, as `disputed`, while both good ones are discarded.
+5. **A longer `--visit-gap` can discard a good journey.** Km 0, 4 and 4.5 at 00:00, 02:00 and 03:00 survive
+   false ones at km 60 at 01:00 and 06:00. With `24h`, only the false two are kept, as `disputed`.
+   `--help` only says that the gap ends a visit.
+6. **A save that fails has already deleted the last histories.** With writes refused by a limit on file
+   size, the run exits 3 and only the old discards.csv is left. The message says that the results
+   weren't saved, but not that the old ones are gone.
+
+### What I tried
+
+- 23 ways to write a time, with offsets, leap seconds and long fractions, and 16 ways to write a km.
+  Dates decades outside the checks. CR and mixed line ends, NULs, Ctrl-Z, Latin-1 and spaces by quotes.
+- Paths with dashes, `..`, `=` or bytes that aren't UTF-8. A linked `--out`, one results folder inside
+  another, hard-linked backups, a held lock, a log that goes away during the run, and a full output.
+- Ten million detections in one log of over 4 GB took 7.5 s and 4.8 GB. Five million of one tag at 300
+  stations that all overlap took 4.8 s, and a million clock checks 3.5 s. Each of these took under 2 s:
+  50,000 stations, 20,000 detections at one instant, 16,384 columns, and tags of several megabytes.
