@@ -417,6 +417,30 @@ test "ditto marks in the clock file don't hide checks" with scenarios {
   })
 }
 
+test "ditto marks in the stations file don't move a receiver" with scenarios {
+  moorings = "station,km,model,receiver\nRelease,0,VR2W,R1\nBend,10,\",R2\nMouth,200,\",R3\n"
+  with_tool(() => {
+    write_file("stations", moorings)
+    write_file("clocks", dam_clocks(3).lines().filter(row => not row.starts_with("R2")).join("\n"))
+    write_file("log", "receiver,time,tag\nR1,2026-05-01 00:00:00,T1\nR3,2026-05-04 00:00:00,T1\n")
+    expect run_command("{setup} --top-speed 2 log") == refusal(1, "stations:3: {line_break}")
+    expect saved() == (none, none)
+  })
+}
+
+test "the stations file may have quoted cells within one line" with scenarios {
+  moorings = "station,km,model,receiver\r\nRelease,0,\"VR2W, left bank\",R1\r\n"
+    + "\"Bend\",10,\"on a 6\"\" pipe\",R2\r\nMouth,200,\"\"\"\",R3\r\n"
+  with_tool(() => {
+    expect run_with_range(0, log_of_one([("R1", "00:00:00"), ("R2", "02:00:00")]), moorings)
+      == CommandResult {
+        stdout: "Fish: 1\nDetections: 2 kept, 0 discarded, 0 repeated\nVisits: 2, {no_marks}\n",
+      }
+
+    expect outline("histories") == ["T1 Release", "T1 Bend"]
+  })
+}
+
 // The dam's stations, with these cells under range_m.
 fn dam_with_ranges(cells: [Str]) -> Text {
   var text = "station,km,receiver,range_m\n"
