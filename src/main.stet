@@ -86,6 +86,11 @@ fn run(options: Options) -> Text {
       }
   }
 
+  // No file that was read has a line break in a cell, which could hide rows or join two.
+  claim before report.write(_, _, _) {
+    every io.read_text(_, _) returned text { rows.has_one_line_rows(text) }
+  }
+
   // The histories are divided just if a list was named, and then by what's in that file.
   claim before report.write(_, _, list) {
     if options.tags is some(file) {
@@ -133,6 +138,7 @@ fn run(options: Options) -> Text {
   for at, log in options.logs {
     invariant heard.is_whole and identical(heard.river, checked) and heard.logs.size == at
     invariant every i in 0..at { was_read(options.logs[i], heard.logs[i]) }
+    invariant every io.read_text(_, _) returned text { rows.has_one_line_rows(text) }
 
     read(log, text => heard.read_log(text))
   }

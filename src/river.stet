@@ -54,7 +54,10 @@ pub spec fn River.has_moorings(self, text: Str, default_range: Range) -> Bool {
 
 // Reads the stations file, which has a row for each receiver.
 pub fn read_stations(text: Str, default_range: Range = 0) -> River {
-  claim if succeeds { result.has_moorings(text, default_range) }
+  claim if succeeds {
+    result.has_moorings(text, default_range) and rows.has_one_line_rows(text)
+  }
+
   claim if succeeds {
     every receiver in result.receivers { receiver.clock is none }
   }
