@@ -27,15 +27,15 @@ None.
 11. With `--tags`, each row that histories.csv would have without it appears once, unchanged: in
     histories.csv if its tag is listed, and otherwise in unlisted.csv.
 12. The list of tags never changes discards.csv.
+13. No input is accepted with a line break in a cell.
 
 ## Other rules
 
 - One bad row stops the run before anything is saved, and the message names its file and line. That
   includes a receiver that isn't in the stations file, whether it's in a log or in a clock check.
 - A row is bad unless it has a cell for each heading, even in the columns that are ignored.
-- In a log, a clock file or a list of tags, a CR or an LF in any cell or heading makes a bad row. The
-  message gives the line where that row begins and suggests a stray quote, as it does for a quote
-  that isn't closed.
+- In any input, a CR or an LF in a cell or a heading makes a bad row. The message gives the line
+  where that row begins and suggests a stray quote, as it does for a quote that isn't closed.
 - An empty line isn't a row, so even in a list with one column it's skipped, and isn't a blank tag.
 - The list is read after the clock checks and before the logs, so a mistake in it is found promptly.
 - An option that's given twice is refused, so all the clock checks have to be in one file.

@@ -37,8 +37,8 @@ overrides `--range` unless it's blank, and all of a station's rows have to give 
 The tagging sheet will do as the list of tags, and so will last season's histories, as long as this
 run's results won't replace them.
 
-A log, a clock file or a list is refused if any cell has a line break in it, since a stray `"`, such
-as a ditto mark, would hide the rows down to the next one.
+An input is refused if any cell or heading has a line break in it, since a stray `"`, such as a ditto
+mark, would hide the rows down to the next one.
 
 ## What comes out
 
@@ -142,7 +142,7 @@ These are proved for every input, of a run that doesn't crash or run out of memo
 - A log is accepted, whatever was read before it, if it's valid CSV with its three columns and no line
   break in a cell, and each row has a tag, a receiver with a clock check, and a time that can be read
   and corrected.
-- No log, clock file or list is accepted with a line break in any cell, even in a heading.
+- No input is accepted with a line break in any cell, even in a heading.
 - histories.csv, unlisted.csv and discards.csv are the same to the byte whichever log is read first,
   whichever log a row is in, and however often it's repeated.
 

@@ -63,14 +63,10 @@ pub fn read_stations(text: Str, default_range: Range = 0) -> River {
   }
 
   var places = Map<Text, Meters>(), ranges = Map<Text, Range>(), moorings = Map<Text, Text>()
-  var row = Cursor(
-    text,
-    ["station", "km", "receiver", "range_m"],
-    allows_line_breaks: true,
-    optional: ["range_m"],
-  )
+  var row = Cursor(text, ["station", "km", "receiver", "range_m"], optional: ["range_m"])
   while row.next() {
     invariant row.source == text and row.columns == ["station", "km", "receiver", "range_m"]
+    invariant rows.are_one_line(text, row.done)
     invariant every at in 0..row.done {
       any receiver, station in moorings {
         is_row(text, at, default_range, receiver, station, places, ranges)
@@ -231,7 +227,7 @@ pub fn River.read_clocks(edit self, text: Str) {
   var row = Cursor(text, ["receiver", "receiver_time", "true_time"])
   while row.next() {
     invariant row.source == text and row.columns == ["receiver", "receiver_time", "true_time"]
-    invariant not row.allows_line_breaks and rows.are_one_line(text, row.done)
+    invariant rows.are_one_line(text, row.done)
     invariant checks.size == @receivers.size and every i, receiver in @receivers {
       are_checks_in(text, row.done, receiver.name, checks[i])
     }

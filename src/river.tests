@@ -18,13 +18,19 @@ test "a station may have several receivers, and the order of the rows doesn't ma
     == ["R1 1", "R2 1", "R3 0"]
 }
 
-test "the stations file may have a line break in a cell" {
-  river = read_stations("station,km,receiver,\"a\nnote\"\nWeir,1,R1,\"left\nbank\"\nBay,2,R2,\n")
-  expect river.receivers.map(receiver => receiver.name) == ["R1", "R2"]
-  expect stations("Weir,1,\"R\n1\"x") fails Problem {
-    line: 3,
-    message: "there's text after a cell's closing quote",
+test "a line break in a cell or a heading of the stations file is refused where its row begins" {
+  (line, text) = each(
+    (1, "station,km,receiver,\"a\nnote\"\nWeir,1,R1,\n"),
+    (2, "station,km,receiver,note\nWeir,1,R1,\"left\nbank\"\nBay,2,R2,\n"),
+    (2, "station,km,receiver\nWeir,1,\"R\n1\"x"),
+  )
+  _ = read_stations(text) catch e {
+    message = "a cell has a line break in it: look for a stray quote, such as a ditto mark"
+    expect e == Problem { line, message }
+    return
   }
+
+  expect false
 }
 
 test "a distance has to be a number" {

@@ -72,8 +72,7 @@ pub spec fn time_in(text: Str, at: Int, column: Str) -> Time? {
 pub type Cursor {
   pub readonly source: Str,
   pub readonly columns: [Str],
-  pub readonly allows_line_breaks: Bool,  // Inside quoted cells.
-  pub readonly done: Size,                // How many rows have been read, counting the current one.
+  pub readonly done: Size,  // How many rows have been read, counting the current one.
   reader: csv.Reader,
   width: Size,           // The number of headings.
   positions: List<Int>,  // -1 for an optional column that the file doesn't have.
@@ -109,30 +108,22 @@ pub spec fn Cursor.is_on_row(self) -> Bool {
 
 // Finds the columns by their headings, in any order and any case, and ignores the other columns.
 // Those that are also in `optional` may be missing, and their cells are then blank.
-pub fn Cursor.new(
-  source: Str,
-  columns: [Str],
-  allows_line_breaks: Bool = false,
-  optional: [Str] = [],
-) -> Cursor fails Problem {
+pub fn Cursor.new(source: Str, columns: [Str], optional: [Str] = []) -> Cursor fails Problem {
   require columns.size > 0, not optional.has(columns[0])
   claim if succeeds {
     result.source == source
       and result.columns == columns
       and result.done == 0
-      and result.allows_line_breaks == allows_line_breaks
-      and (allows_line_breaks or are_one_line(source, 0))
+      and are_one_line(source, 0)
   }
 
-  claim if has_columns(source, columns) and (allows_line_breaks or has_one_line_rows(source)) {
-    succeeds
-  }
+  claim if has_columns(source, columns) and has_one_line_rows(source) { succeeds }
 
   // A reader that took the headings as its names would refuse two ignored columns with one name.
   var reader = csv.reader(source, ',')
-  _ = reader.next() catch e { fail problem_of(e, reader.line, allows_line_breaks) }
+  _ = reader.next() catch e { fail problem_of(e, reader.line) }
   proof csv.table_splits_at_first_record(reader.row, csv.without_bom(source, true), ',')
-  if not allows_line_breaks and has_line_break(reader.row) { fail line_break_in(reader.line) }
+  if has_line_break(reader.row) { fail line_break_in(reader.line) }
   headings = reader.row.map(name => name.trim().lower_ascii())
   prove if columns.size > 0 and headings.size > 0 {
     table(source).size > 0 and headings.size == table(source)[0].size
@@ -152,30 +143,24 @@ pub fn Cursor.new(
     positions.push(if is_left_out { -1 } else { position_of(column, headings) })
   }
 
-  Cursor { source, columns, allows_line_breaks, done: 0, reader, width: headings.size, positions }
+  Cursor { source, columns, done: 0, reader, width: headings.size, positions }
 }
 
 // Moves to the next row, or returns false if there's none.
 pub fn Cursor.next(edit self) -> Bool fails Problem {
   claim @source == old @source and @columns == old @columns
-  claim @allows_line_breaks == old @allows_line_breaks
   claim if succeeds and result {
     @done == old @done + 1 and @done <= count(@source) and @is_on_row()
   }
 
   claim if succeeds and not result { @done == old @done and @done == count(@source) }
-  claim if succeeds and not @allows_line_breaks and are_one_line(@source, old @done) {
-    are_one_line(@source, @done)
-  }
+  claim if succeeds and are_one_line(@source, old @done) { are_one_line(@source, @done) }
+  claim if is_well_formed(@source) and has_one_line_rows(@source) { succeeds }
 
-  claim if is_well_formed(@source) and (@allows_line_breaks or has_one_line_rows(@source)) {
-    succeeds
-  }
-
-  has_row = @reader.next() catch e { fail problem_of(e, @reader.line, @allows_line_breaks) }
+  has_row = @reader.next() catch e { fail problem_of(e, @reader.line) }
   if not has_row { return false }
   @done += 1
-  if not @allows_line_breaks and has_line_break(@reader.row) { fail line_break_in(@reader.line) }
+  if has_line_break(@reader.row) { fail line_break_in(@reader.line) }
   if @reader.row.size != @width { fail @problem("{csv.ErrorKind.wrong_cell_count.message()}") }
 
   true
@@ -195,13 +180,10 @@ fn line_break_in(row_line: Int) -> Problem {
 
 // A stray quote's cell runs on to the next quote, so the CSV may only go wrong far below the line
 // where its row began.
-fn problem_of(e: csv.ParseError, row_line: Int, allows_line_breaks: Bool) -> Problem {
+fn problem_of(e: csv.ParseError, row_line: Int) -> Problem {
+  if e.line > row_line { return line_break_in(row_line) }
   var message = "{e.kind.message()}"
-  if not allows_line_breaks {
-    if e.line > row_line { return line_break_in(row_line) }
-    if e.kind is :unclosed_quote { message.add(": {quote_hint}") }
-  }
-
+  if e.kind is :unclosed_quote { message.add(": {quote_hint}") }
   Problem { line: e.line, message }
 }
 
