@@ -775,6 +775,30 @@ test "a bad or unreadable list is refused, and so is an unlisted tag's bad row" 
   })
 }
 
+test "a log isn't taken for the list, even if it has no rows or is also a log" with scenarios {
+  (rows, logs) = (each("2026-05-01 02:00:00,R2,T1,71\n", ""), each("weir", "weir first"))
+  with_tool(() => {
+    write_file("first", "Time,Receiver,Tag,signal\n{rows}")
+    expect run_command("{setup} --top-speed 2 --tags first {logs}") == refusal(
+      1,
+      "first: this looks like a log, not a list of tags: it has a receiver and a time column",
+    )
+    expect all_saved() == (none, none, none)
+  })
+}
+
+test "a list may say when its fish were tagged, or near which receiver" with scenarios {
+  sheet = "tag,{each("time,nearest_receiver", "tagged_at,receiver")}\n"
+    + "T1,2026-04-30 18:00:00,R1\nT2,2026-04-30 18:05:00,R1\n"
+  log = log_of([("R1", "00:00:00", "T1"), ("R2", "02:00:00", "T1"), ("R2", "02:00:07", "X9")])
+  with_tool(() => {
+    expect run_with_list(sheet, log) == CommandResult {
+      stdout: "Fish: 1\nDetections: 3 kept, 0 discarded, 0 repeated\nVisits: 2, {no_marks}\n"
+        + "Tags: 1 listed but not heard, 1 heard but not listed\n",
+    }
+  })
+}
+
 test "unlisted.csv never replaces an input" with scenarios {
   inputs = each("--tags unlisted.csv lake", "--tags lake unlisted.csv")
   with_tool(() => {
