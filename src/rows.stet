@@ -20,6 +20,8 @@ spec fn position(text: Str, column: Str) -> Int {
   headings.find_where(heading => is_called(heading, column)) else -1
 }
 
+pub spec fn has_heading(text: Str, column: Str) -> Bool { position(text, column) >= 0 }
+
 // Whether the file is CSV, with a cell in every row for each heading.
 pub spec fn is_well_formed(text: Str) -> Bool {
   headings = table(text).first() else return false
@@ -117,6 +119,10 @@ pub fn Cursor.new(source: Str, columns: [Str], optional: [Str] = []) -> Cursor f
       and are_one_line(source, 0)
   }
 
+  claim if succeeds {
+    every column in columns { optional.has(column) or has_heading(source, column) }
+  }
+
   claim if has_columns(source, columns) and has_one_line_rows(source) { succeeds }
 
   // A reader that took the headings as its names would refuse two ignored columns with one name.
@@ -136,7 +142,9 @@ pub fn Cursor.new(source: Str, columns: [Str], optional: [Str] = []) -> Cursor f
   var positions = List<Int>()
   for at, column in columns {
     invariant positions.size == at and every i in 0..at {
-      -1 <= positions[i] < headings.size and positions[i] == position(source, columns[i])
+      -1 <= positions[i] < headings.size
+        and positions[i] == position(source, columns[i])
+        and (positions[i] >= 0 or optional.has(columns[i]))
     }
 
     is_left_out = optional.has(column) and not headings.any(heading => heading == column)

@@ -50,10 +50,17 @@ pub fn Season.new(take river: River) -> Season {
   Season { river, by_tag: Map(), logs: proof_only([]), is_whole: proof_only(true) }
 }
 
+// Every log that's accepted is such a file, and no list of tags is.
+pub spec fn looks_like_log(text: Str) -> Bool {
+  rows.has_heading(text, "receiver") and rows.has_heading(text, "time")
+}
+
 // A log may hold the detections of any receivers, in any order.
 pub fn Season.read_log(edit self, text: Str) {
   claim identical(@river, old @river)
   claim if succeeds { @logs == old @logs + [text] and @is_whole == old @is_whole }
+
+  claim if succeeds { looks_like_log(text) }
 
   // No row is passed over, and a sound log is accepted whatever was read before it.
   claim if succeeds {

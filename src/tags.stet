@@ -1,6 +1,7 @@
 // The list of a study's own tags.
 import csv
 import ./rows { cell }
+import ./season { looks_like_log }
 
 pub type TagList { cells: Set<Text> }
 
@@ -21,6 +22,7 @@ spec fn has_no_blank(text: Str, end: Int) -> Bool {
 
 pub fn read_list(text: Str) -> TagList {
   claim if succeeds { result.is_read_from(text) }
+  claim if looks_like_log(text) { fails }
   claim if succeeds {
     rows.has_one_line_rows(text) and has_no_blank(text, rows.count(text))
   }
