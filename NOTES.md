@@ -27,7 +27,7 @@ None.
 11. With `--tags`, each row that histories.csv would have without it appears once, unchanged: in
     histories.csv if its tag is listed, and otherwise in unlisted.csv.
 12. The list of tags never changes discards.csv.
-13. No input is accepted with a line break in a cell.
+13. No input is accepted with a line break in a cell, and no log is accepted as the list.
 
 ## Other rules
 
@@ -37,6 +37,8 @@ None.
 - In any input, a CR or an LF in a cell or a heading makes a bad row. The message gives the line
   where that row begins and suggests a stray quote, as it does for a quote that isn't closed.
 - An empty line isn't a row, so even in a list with one column it's skipped, and isn't a blank tag.
+- A list with a `receiver` and a `time` column is said to look like a log, even if it has no `tag`
+  column or has a bad row below its headings.
 - The list is read after the clock checks and before the logs, so a mistake in it is found promptly.
 - An option that's given twice is refused, so all the clock checks have to be in one file.
 - A receiver's checks are refused unless its time and the true time both rise from each to the next.

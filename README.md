@@ -35,7 +35,9 @@ are in UTC without one. `km` is the distance along the river from any one point.
 overrides `--range` unless it's blank, and all of a station's rows have to give it the same range.
 
 The tagging sheet will do as the list of tags, and so will last season's histories, as long as this
-run's results won't replace them.
+run's results won't replace them. A list that has both a `receiver` and a `time` column is refused,
+since it looks like a log, as when the list's name is left out of `--tags logs/*.csv`. If your tagging
+sheet has both, rename one.
 
 An input is refused if any cell or heading has a line break in it, since a stray `"`, such as a ditto
 mark, would hide the rows down to the next one.
@@ -188,7 +190,8 @@ the other by way of detections in between.
 **The list of tags**
 
 - A list is accepted if it's valid CSV with one `tag` column, no line break in a cell and no blank
-  tag. One with a blank tag never is.
+  tag, unless it has both a `receiver` and a `time` column. One with a blank tag never is.
+- Nor is one with both of those columns, so no file that would be accepted as a log is accepted as the list.
 - A tag is listed if a row of the file that `--tags` names has it, either as it was logged or in its
   form for spreadsheets, and no other tag is. It's only tested that this form is what histories.csv
   has: the same tag, with a `'` if a spreadsheet would run it.

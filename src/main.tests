@@ -24,6 +24,7 @@ fn with_tool(scene: fn()) {
       ("bridge", bridge),
       ("weir", weir),
       ("lake", lake),
+      ("tags", "tag\nA69-101\n".bytes),
     ],
     scene,
   )
@@ -800,7 +801,7 @@ test "a list may say when its fish were tagged, or near which receiver" with sce
 }
 
 test "unlisted.csv never replaces an input" with scenarios {
-  inputs = each("--tags unlisted.csv lake", "--tags lake unlisted.csv")
+  inputs = each("--tags unlisted.csv lake", "--tags tags unlisted.csv")
   with_tool(() => {
     write_file("unlisted.csv", lake)
     expect run_command("--stations stations --clocks clocks --top-speed 2 --out . {inputs}")
@@ -815,7 +816,7 @@ test "unlisted.csv never replaces an input" with scenarios {
 test "a run without a list removes the last unlisted.csv, but not an input by that name"
     with scenarios {
   with_tool(() => {
-    expect run_command("{example} --tags lake").exit_code == 0
+    expect run_command("{example} --tags tags").exit_code == 0
     expect outline("unlisted") == ["A69-102 Estuary"]
     expect run_command(example).exit_code == 0
     expect read_file("out/unlisted.csv") is none
@@ -826,17 +827,17 @@ test "a run without a list removes the last unlisted.csv, but not an input by th
 }
 
 test "two runs at once don't mix their unlisted tags" with scenarios {
-  (listed, unlisted) = ("{example} --tags lake", "{setup} --top-speed 2 lake")
+  (listed, unlisted) = ("{example} --tags tags", "{setup} --top-speed 2 lake")
   (first, second) = each((listed, unlisted), (unlisted, listed))
   with_tool(() => check_concurrent(first, second))
 }
 
 test "whatever fails, unlisted tags are only found beside their own discards" with scenarios {
-  command = "{example}{each("", " --tags lake")}"
+  command = "{example}{each("", " --tags tags")}"
   with_tool(() => {
     expect run_command(command).exit_code == 0
     new = all_saved()
-    expect run_command("{setup} --top-speed 2 --tags lake lake").exit_code == 0
+    expect run_command("{setup} --top-speed 2 --tags tags lake").exit_code == 0
     earlier = all_saved()
     var exit_code = 0
     simulate(() => { exit_code = run_command(command).exit_code })

@@ -108,6 +108,37 @@ pub spec fn Cursor.is_on_row(self) -> Bool {
   }
 }
 
+// Returns a reader that's at the first row, and the headings as columns are matched to them.
+fn read_headings(source: Str) -> (csv.Reader, List<Text>) fails Problem {
+  // A reader that took the headings as its names would refuse two ignored columns with one name.
+  var reader = csv.reader(source, ',')
+  _ = reader.next() catch e { fail problem_of(e, reader.line) }
+  proof csv.table_splits_at_first_record(reader.row, csv.without_bom(source, true), ',')
+  if has_line_break(reader.row) { fail line_break_in(reader.line) }
+  headings = reader.row.map(name => name.trim().lower_ascii())
+  prove if headings.size > 0 {
+    table(source).size > 0 and headings.size == table(source)[0].size
+  }
+
+  prove every i in 0..headings.size {
+    headings[i] == table(source)[0][i].trim().map(c => c.lower_ascii())
+  }
+
+  (reader, headings)
+}
+
+// Whether the file has at least one heading for each of these columns. Its rows aren't read.
+pub fn has_headings(source: Str, columns: [Str]) -> Bool fails Problem {
+  claim if succeeds {
+    result == every column in columns { has_heading(source, column) }
+  }
+
+  claim if is_well_formed(source) and has_one_line_rows(source) { succeeds }
+
+  (_, headings) = read_headings(source)
+  columns.all(column => headings.any(heading => heading == column))
+}
+
 // Finds the columns by their headings, in any order and any case, and ignores the other columns.
 // Those that are also in `optional` may be missing, and their cells are then blank.
 pub fn Cursor.new(source: Str, columns: [Str], optional: [Str] = []) -> Cursor fails Problem {
@@ -125,20 +156,7 @@ pub fn Cursor.new(source: Str, columns: [Str], optional: [Str] = []) -> Cursor f
 
   claim if has_columns(source, columns) and has_one_line_rows(source) { succeeds }
 
-  // A reader that took the headings as its names would refuse two ignored columns with one name.
-  var reader = csv.reader(source, ',')
-  _ = reader.next() catch e { fail problem_of(e, reader.line) }
-  proof csv.table_splits_at_first_record(reader.row, csv.without_bom(source, true), ',')
-  if has_line_break(reader.row) { fail line_break_in(reader.line) }
-  headings = reader.row.map(name => name.trim().lower_ascii())
-  prove if columns.size > 0 and headings.size > 0 {
-    table(source).size > 0 and headings.size == table(source)[0].size
-  }
-
-  prove every i in 0..headings.size {
-    headings[i] == table(source)[0][i].trim().map(c => c.lower_ascii())
-  }
-
+  (reader, headings) = read_headings(source)
   var positions = List<Int>()
   for at, column in columns {
     invariant positions.size == at and every i in 0..at {

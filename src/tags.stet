@@ -1,6 +1,6 @@
 // The list of a study's own tags.
 import csv
-import ./rows { cell }
+import ./rows { Problem, cell }
 import ./season { looks_like_log }
 
 pub type TagList { cells: Set<Text> }
@@ -28,9 +28,15 @@ pub fn read_list(text: Str) -> TagList {
   }
 
   claim if rows.has_columns(text, ["tag"])
+      and not looks_like_log(text)
       and rows.has_one_line_rows(text)
       and has_no_blank(text, rows.count(text)) {
     succeeds
+  }
+
+  if rows.has_headings(text, ["receiver", "time"]) {
+    message = "this looks like a log, not a list of tags: it has a receiver and a time column"
+    fail Problem { line: none, message }
   }
 
   var cells = Set<Text>(), row = rows.Cursor(text, ["tag"])

@@ -27,6 +27,23 @@ test "a list's headings and rows have to be as sound as a log's" {
   }
 }
 
+test "a file with a receiver and a time column is called a log, whatever else it has" {
+  text = each(
+    "\u{feff}\r\n\" TIME \",tag,Receiver\r\n",
+    "receiver,time,tag,time\nR1,noon,T1,noon\n",
+    "receiver,time,code\nR1\n",
+  )
+  expect read_list(text) fails Problem {
+    line: none,
+    message: "this looks like a log, not a list of tags: it has a receiver and a time column",
+  }
+}
+
+test "a list may have one of a log's other columns, even twice" {
+  others = each("time,time", "receiver,Receiver", "receiver,receiver_time")
+  expect read_list("tag,{others}\nT1,receiver,time\n").has("T1")
+}
+
 test "a cell with a spreadsheet's mark names its tag with the mark or without" {
   list = read_list("tag\n'-A1\n'B2\n")
   tag: Text = each("-A1", "'-A1")
