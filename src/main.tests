@@ -818,11 +818,36 @@ test "a run without a list removes the last unlisted.csv, but not an input by th
   with_tool(() => {
     expect run_command("{example} --tags tags").exit_code == 0
     expect outline("unlisted") == ["A69-102 Estuary"]
-    expect run_command(example).exit_code == 0
+    outcome = run_command(example)
+    expect outcome.exit_code == 0 and outcome.stderr == ""
     expect read_file("out/unlisted.csv") is none
     write_file("out/unlisted.csv", lake)
-    expect run_command("{example} out/unlisted.csv").exit_code == 0
+    with_input = run_command("{example} out/unlisted.csv")
+    expect with_input.exit_code == 0 and with_input.stderr == ""
     expect read_file("out/unlisted.csv") == lake.utf8_lossy()
+  })
+}
+
+const left_alone =
+  "warning: out/unlisted.csv was left as it is, since it doesn't look like a file of histories\n"
+
+test "a run without a list leaves the user's own unlisted.csv, and says so" with scenarios {
+  notes = "tag,owner\nX9,hatchery\n"
+  with_tool(() => {
+    usual = run_command(example)
+    results = saved()
+    write_file("out/unlisted.csv", notes)
+    outcome = run_command(example)
+    expect read_file("out/unlisted.csv") == notes
+    expect outcome == CommandResult { ..usual, stderr: left_alone }
+    expect saved() == results
+
+    // Its tags can still be a list, and a run with a list still replaces it.
+    elsewhere = example.replace("--out out", "--out second")
+    expect run_command("{elsewhere} --tags out/unlisted.csv").stdout
+      .ends_with("Tags: 1 listed but not heard, 2 heard but not listed\n")
+    expect run_command("{example} --tags tags").stderr == ""
+    expect outline("unlisted") == ["A69-102 Estuary"]
   })
 }
 
