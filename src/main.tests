@@ -1,7 +1,11 @@
 // These tests run the real main on a simulated machine, first with the files in example/.
 import csv
+import file_details
+import io
 import time
-import server/scenarios { CommandResult, check_concurrent, read_file, run_command, write_file }
+import server/scenarios {
+  CommandResult, check_concurrent, main_host, read_file, run_command, write_file,
+}
 
 const stations: [u8] = embed "../example/stations.csv"
 const clocks: [u8] = embed "../example/clocks.csv"
@@ -848,6 +852,64 @@ test "a run without a list leaves the user's own unlisted.csv, and says so" with
       .ends_with("Tags: 1 listed but not heard, 2 heard but not listed\n")
     expect run_command("{example} --tags tags").stderr == ""
     expect outline("unlisted") == ["A69-102 Estuary"]
+  })
+}
+
+// Every file on the machine, with its contents.
+fn all_files() -> Map<Text, List<u8>> { main_host().edit_disk(disk => copy disk.files) }
+
+// How many bytes are missing from the end of the heading line.
+type Lost = Int where 0 <= it <= headings.size
+
+test "a run without a list only removes an unlisted.csv that begins with the headings" (
+  lost: Lost,
+  rest: List<u8>,
+) with scenarios {
+  start = each(
+    headings,
+    headings[..headings.size - lost],
+    "\u{feff}{headings}",
+    headings.replace("\n", "\r\n"),
+  )
+  contents = concat([start, rest])
+  with_tool(() => {
+    usual = run_command(example)
+    for name in ["unlisted.csv", "unlisted.csv.bak", "histories.csv.new", ".histories.csv.tmp"] {
+      write_file("out/{name}", contents)
+    }
+
+    var expected = all_files()
+    is_histories = contents.starts_with(headings)
+    if is_histories { _ = expected.swap_remove("out/unlisted.csv") }
+    outcome = run_command(example)
+    expect all_files() == expected
+    expect outcome == CommandResult { ..usual, stderr: if is_histories { "" } else { left_alone } }
+  })
+}
+
+type Oddity = folder | pipe | link | broken_link | looped_link | unreadable
+
+test "a run without a list leaves anything by that name that isn't a file it can read"
+    with scenarios {
+  oddity = each(Oddity.all)
+  with_tool(() => {
+    usual = run_command(example)
+    path: Path = "out/unlisted.csv"
+    match oddity {
+      :folder => io.make_folders(path)
+      :pipe => file_details.make_pipe(path, 0o644)
+      :link => file_details.make_symlink("histories.csv", path)
+      :broken_link => file_details.make_symlink("lost", path)
+      :looped_link => file_details.make_symlink("unlisted.csv", path)
+      :unreadable => {
+        write_file("out/unlisted.csv", headings)
+        file_details.chmod(path, 0o200)
+      }
+    }
+
+    before = io.stat_no_follow(path)
+    expect run_command(example) == CommandResult { ..usual, stderr: left_alone }
+    expect io.stat_no_follow(path) == before
   })
 }
 
