@@ -16,7 +16,8 @@ None.
    detections on either side of it survive, within the limits that README.md gives.
 5. No detection vanishes: each is in exactly one visit, or in the list of discards.
 6. A run never overwrites or removes one of its inputs, or leaves histories beside another run's
-   discards. The list of tags is an input, and unlisted.csv holds histories.
+   discards. The list of tags is an input, and unlisted.csv holds histories if it's a file that begins
+   with their heading line. A run without `--tags` removes no other unlisted.csv.
 7. A visit is marked `disputed` exactly when the discards whose reasons name one of its detections
    number at least two, and at least as many as its own detections.
 8. If, by the corrected times, a fish never exceeds the top speed and is only heard within range, none
@@ -61,4 +62,6 @@ None.
   histories list the fish that they hold. It counts as one listed tag, which is heard if either is.
 - A run replaces the folder's last results. If it's cut short, histories.csv may be missing, and
   then unlisted.csv may be too.
-- A run without `--tags` removes the folder's unlisted.csv, unless that file is one of its inputs.
+- A run without `--tags` leaves an unlisted.csv that's a link, a folder or a pipe, or that the user may
+  not read, with the same warning as for a file of the user's own. Any other failure to read it is exit 3.
+- That warning comes once the results are saved, so a run that fails doesn't give it.

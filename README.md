@@ -59,8 +59,12 @@ that move's speed, and is blank if the two stations overlap.
     A69-102,1,Estuary,0,2026-05-12T08:00:00.000Z,2026-05-12T08:00:00.000Z,1,,
 
 With `--tags`, it has only the listed tags, and **unlisted.csv** has the other tags' histories, with
-the same columns, to pass on to their owners. Either may have only its headings. A run without
-`--tags` removes an old unlisted.csv from the folder, since that wouldn't belong with the new results.
+the same columns, to pass on to their owners. Either may have only its headings.
+
+A run with `--tags` replaces any unlisted.csv in the folder. A run without removes it only if it begins
+with the histories' heading line, byte for byte, since old histories wouldn't belong with the new
+results. Anything else by that name stays, with a warning on standard error, or with none if it's one
+of the run's inputs.
 
 **discards.csv** has a row for each discarded detection of any tag, listed or not, with its receiver,
 its logged and corrected times, and a reason such as this one:
@@ -129,6 +133,9 @@ what's in histories.csv. One more line comes last:
   between the two is 0, so no move between them is impossible.
 - **A receiver has one station, and one clock that only runs forward.** If it's moved or its clock is
   reset, give it a new name from then on.
+- **An old unlisted.csv is only known by its heading line.** So without `--tags`, old histories stay if
+  their headings were edited, even by a spreadsheet that only changed the line's end. And a file of your
+  own with those very headings is removed.
 - **There's no warning** for a log that's cut short inside its last tag, or for a no-break space
   beside a tag. Each makes a new fish. Nor is there one for an old discards.csv that's given as a log.
   Its times are corrected twice, so a false detection can confirm itself.
@@ -203,8 +210,10 @@ the other by way of detections in between.
 
 - Nothing is saved until each input, including the list, has been found not to be a file that the
   run will write.
-- Before anything is saved, the old histories.csv is removed, and then the old unlisted.csv unless
-  it's an input. Then discards.csv, unlisted.csv (only if there's a list) and histories.csv are saved,
+- Without `--tags`, unlisted.csv is only removed if it was found not to be an input, and to begin with
+  the histories' heading line.
+- Before anything is saved, the old histories.csv is removed, and then any unlisted.csv that has to
+  go. Then discards.csv, unlisted.csv (only if there's a list) and histories.csv are saved,
   in that order. No other file is saved or removed.
 
 ### Where the proofs stop
@@ -225,6 +234,7 @@ CSV library's claims as given. These are only tested:
 - That an impossible move which stands is always marked `too_fast`.
 - Writing the visits and discards as rows, with their times, speeds, notes and reasons, and the summary.
 - That a long run of isolated detections is judged promptly.
+- That a run without `--tags` does find an old unlisted.csv, and warns of one that it leaves.
 - That the order of saving is enough when a run is killed, the disk fails or two runs overlap.
 
 src/model.tests compares the files and the summary, whole, with a model that tries every choice of

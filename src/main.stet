@@ -145,8 +145,14 @@ fn run(options: Options) -> Text {
 
   limits = Limits { top_speed: options.top_speed.units, visit_gap: options.visit_gap.ms() }
   finished = report.write(heard, limits, list)
-  results.save(options.out.path(), finished, inputs) catch e {
+  found = results.save(options.out.path(), finished, inputs) catch e {
     fail Failure { fault: :cannot_save, message: "the results weren't saved: {e.unquoted()}" }
+  }
+
+  if found is :foreign {
+    warning = "warning: {options.out.text()}/{results.unlisted_name} was left as it is, "
+      + "since it doesn't look like a file of histories"
+    Log.line(system.unquoted_line(warning))
   }
 
   finished.summary

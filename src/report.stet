@@ -154,7 +154,7 @@ spec fn are_divided(
       == file_of(river, all_fish.filter(fish => not listed.has(fish.tag)), limits)
 }
 
-fn history_headings() -> Text {
+pub fn history_headings() -> Text {
   var writer = new_writer()
   writer.write_row(history_columns)
   writer.take_text()
