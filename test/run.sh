@@ -39,5 +39,16 @@ cp original histories.csv
 expect_exit 3 --out new/.. histories.csv
 cmp histories.csv original
 
+# A run that can't write leaves the last results. Its message goes to a pipe, which has no limit.
+cp -R season/results before
+said=$(
+  trap '' XFSZ
+  ulimit -f 0
+  "$PROGRAM" --stations stations.csv --clocks clocks.csv --top-speed 2 --out season/results \
+    logs/lake.csv 2>&1 || echo "exit $?"
+)
+test "$(echo "$said" | tail -n 1)" = 'exit 3'
+diff -r before season/results
+
 expect_exit 0 --help
 grep -q usage said
