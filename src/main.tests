@@ -938,3 +938,16 @@ test "whatever fails, unlisted tags are only found beside their own discards" wi
     expect all_saved() == new or (exit_code != 0 and unfinished.has(all_saved()))
   })
 }
+
+fn mode_of(name: Str) -> Int? { file_details.metadata("out/{name}", follow: false)?.mode }
+
+const result_names = ["histories.csv", "unlisted.csv", "discards.csv"]
+
+test "running again keeps private results private" with scenarios {
+  with_tool(() => {
+    expect run_command("{example} --tags tags").exit_code == 0
+    for name in result_names { file_details.chmod("out/{name}", 0o600) }
+    expect run_command("{example} --tags tags").exit_code == 0
+    expect result_names.all(name => mode_of(name) == 0o600)
+  })
+}
