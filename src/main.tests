@@ -951,3 +951,94 @@ test "running again keeps private results private" with scenarios {
     expect result_names.all(name => mode_of(name) == 0o600)
   })
 }
+
+const earlier_run = "{setup} --top-speed 2 --tags tags lake"
+
+// Leaves the results of `earlier_run`, and returns the files that `command` should turn them into.
+fn prepare_for(command: Str) -> Map<Text, List<u8>> {
+  expect run_command(command).exit_code == 0
+  new = all_files()
+  expect run_command(earlier_run).exit_code == 0
+  new
+}
+
+test "however little room there is, a run saves every result or changes nothing" with scenarios {
+  command = "{example}{each("", " --tags tags")}"
+  with_tool(() => {
+    new = prepare_for(command)
+    earlier = all_files()
+    for room in 0..1000 by 50 {
+      main_host().edit_disk(disk => { disk.free_bytes = room })
+      outcome = run_command(command)
+      if outcome.exit_code == 0 { break }
+      expect all_files() == earlier
+      expect outcome.exit_code == 3 and not outcome.stderr.contains("gone")
+    }
+
+    expect all_files() == new
+  })
+}
+
+test "whichever change to the disk fails, nothing is left over, and any loss is reported"
+    with scenarios {
+  (command, passing) = ("{example}{each("", " --tags tags")}", each(0..40))
+  with_tool(() => {
+    new = prepare_for(command)
+    earlier = all_files()
+    main_host().edit_disk(disk => { disk.failing_changes = [passing] })
+    outcome = run_command(command)
+    if outcome.exit_code == 0 {
+      expect all_files() == new
+    } else {
+      expect outcome.exit_code == 3
+      expect all_files().all((name, _) => earlier.has(name))
+      expect outcome.stderr.contains("the old histories are gone") == (all_files() != earlier)
+    }
+
+    // The last choice is past the end, so every change has had its turn.
+    if passing == 39 {
+      expect main_host().edit_disk(disk => disk.failing_changes.size) == 1
+    }
+  })
+}
+
+test "whatever stops a run, the next one saves its results and leaves nothing else" with scenarios {
+  command = "{example}{each("", " --tags tags")}"
+  with_tool(() => {
+    new = prepare_for(command)
+    simulate(() => { _ = run_command("{example} --tags tags") })
+    outcome = run_command(command)
+    expect outcome.exit_code == 0 and outcome.stderr == ""
+    expect all_files() == new
+  })
+}
+
+// The bits of a mode that are for everyone but the owner.
+type Others = Int where 0 <= it <= 0o77
+
+test "each result has the old one's mode, or else the usual one" (old_modes: [Others?; 3])
+    with scenarios {
+  with_tool(() => {
+    expect run_command(earlier_run).exit_code == 0
+    for at, name in result_names {
+      if old_modes[at] is some(others) {
+        file_details.chmod("out/{name}", 0o600 + others)
+      } else {
+        io.remove("out/{name}")
+      }
+    }
+
+    expect run_command("{example} --tags tags").exit_code == 0
+    for at, name in result_names { expect mode_of(name) == 0o600 + (old_modes[at] else 0o44) }
+  })
+}
+
+test "wherever a run stops, no file in a folder of private results is open to others"
+    with scenarios {
+  with_tool(() => {
+    expect run_command(earlier_run).exit_code == 0
+    for name in result_names { file_details.chmod("out/{name}", 0o600) }
+    simulate(() => { _ = run_command("{example} --tags tags") })
+    for name in io.list_names("out") { expect mode_of(name) == 0o600 }
+  })
+}
