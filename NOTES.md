@@ -29,6 +29,8 @@ None.
     histories.csv if its tag is listed, and otherwise in unlisted.csv.
 12. The list of tags never changes discards.csv.
 13. No input is accepted with a line break in a cell, and no log is accepted as the list.
+14. A run that can't write its results leaves the old ones as they were, with no stray files.
+15. A result that replaces an old one has that one's permissions, and is never more open on the way.
 
 ## Other rules
 
@@ -60,8 +62,14 @@ None.
 - A cell that a spreadsheet would run as a formula is written with a `'` before it.
 - A cell in the list that has such a `'` names its tag both with the mark and without, so that old
   histories list the fish that they hold. It counts as one listed tag, which is heard if either is.
-- A run replaces the folder's last results. If it's cut short, histories.csv may be missing, and
-  then unlisted.csv may be too.
+- A run replaces the folder's last results. If it's cut short once they're all written, histories.csv
+  may be missing, and then unlisted.csv may be too.
+- A failure's message says that the old histories are gone if this run removed a histories.csv or an
+  unlisted.csv. It says that they may be gone if a removal failed and the disk won't tell.
+- An input that's one of the `--out` folder's drafts is refused with exit 2, as a result would be.
+- Histories take the place of a link, a pipe or an empty folder by their name, and get the permissions
+  of the file that a link led to. discards.csv only replaces a file that the user may write. Anything
+  that can't be replaced by these rules is exit 3, with nothing changed.
 - A run without `--tags` leaves an unlisted.csv that's a link, a folder or a pipe, or that the user may
   not read, with the same warning as for a file of the user's own. Any other failure to read it is exit 3.
 - That warning comes once the results are saved, so a run that fails doesn't give it.

@@ -93,6 +93,17 @@ what's in histories.csv. One more line comes last:
 
     Tags: 2 listed but not heard, 1 heard but not listed
 
+### Running again
+
+A run replaces the folder's last results, and each new one keeps the permissions of the old one. They're
+first written as hidden drafts, such as `.fish-passage-draft-histories.csv`, which are never more open
+than that. So the disk needs room for the old results and the new at once. If a draft can't be written,
+the exit code is 3, and the old results stay as they were.
+
+If a run is killed, or fails as it puts the drafts in place, histories may be missing, but they never
+lie beside another run's discards. A failure's message then says that the old histories are gone. The
+next run removes any drafts that were left.
+
 ## The rules
 
 - **Clocks** are corrected first. Drift is steady from each check to the next. Before the first check
@@ -136,6 +147,9 @@ what's in histories.csv. One more line comes last:
 - **An old unlisted.csv is only known by its heading line.** So without `--tags`, old histories stay if
   their headings were edited, even by a spreadsheet that only changed the line's end. And a file of your
   own with those very headings is removed.
+- **A result with no old file gets the usual permissions,** even if that file was private until a run
+  without `--tags`, or one that was cut short, removed it. To be sure, make the folder private. And if
+  you may not give a new result the old one's group or access list, its permissions are narrowed.
 - **There's no warning** for a log that's cut short inside its last tag, or for a no-break space
   beside a tag. Each makes a new fish. Nor is there one for an old discards.csv that's given as a log.
   Its times are corrected twice, so a false detection can confirm itself.
@@ -208,13 +222,14 @@ the other by way of detections in between.
 
 **Saving**
 
-- Nothing is saved until each input, including the list, has been found not to be a file that the
-  run will write.
+- Nothing is saved until each input, including the list, has been found not to be a result that the
+  run will write, or a draft.
+- No old result is removed or replaced until every new one has been written in full as a draft, and synced.
 - Without `--tags`, unlisted.csv is only removed if it was found not to be an input, and to begin with
   the histories' heading line.
-- Before anything is saved, the old histories.csv is removed, and then any unlisted.csv that has to
-  go. Then discards.csv, unlisted.csv (only if there's a list) and histories.csv are saved,
-  in that order. No other file is saved or removed.
+- The old histories.csv is removed first, and then unlisted.csv, if there's a list or it was found to be
+  such a file. Then the drafts become discards.csv, unlisted.csv (only if there's a list) and
+  histories.csv, in that order. Apart from the drafts, no other file is saved or removed.
 
 ### Where the proofs stop
 
@@ -236,6 +251,8 @@ CSV library's claims as given. These are only tested:
 - That a long run of isolated detections is judged promptly.
 - That a run without `--tags` does find an old unlisted.csv, and warns of one that it leaves.
 - That the order of saving is enough when a run is killed, the disk fails or two runs overlap.
+- That a failed save leaves no drafts, and says when the old histories are gone.
+- The permissions of the results and their drafts.
 
 src/model.tests compares the files and the summary, whole, with a model that tries every choice of
 discards. It draws receivers with one to four checks, times outside the checks, drifts that need

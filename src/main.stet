@@ -146,7 +146,12 @@ fn run(options: Options) -> Text {
   limits = Limits { top_speed: options.top_speed.units, visit_gap: options.visit_gap.ms() }
   finished = report.write(heard, limits, list)
   found = results.save(options.out.path(), finished, inputs) catch e {
-    fail Failure { fault: :cannot_save, message: "the results weren't saved: {e.unquoted()}" }
+    reason = match e {
+      io.Error(cause) => cause.unquoted()
+      results.NotInPlace(late) => "{late.cause.unquoted()}{late.fate.remark}"
+    }
+
+    fail Failure { fault: :cannot_save, message: "the results weren't saved: {reason}" }
   }
 
   if found is :foreign {

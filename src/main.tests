@@ -1037,8 +1037,97 @@ test "wherever a run stops, no file in a folder of private results is open to ot
     with scenarios {
   with_tool(() => {
     expect run_command(earlier_run).exit_code == 0
-    for name in result_names { file_details.chmod("out/{name}", 0o600) }
+    for name in result_names {
+      file_details.chmod("out/{name}", 0o600)
+      io.sync("out/{name}")  // Or a power cut could undo that.
+    }
+
     simulate(() => { _ = run_command("{example} --tags tags") })
     for name in io.list_names("out") { expect mode_of(name) == 0o600 }
+  })
+}
+
+test "a draft that a killed run left isn't removed if it's an input" with scenarios {
+  draft = "out/.fish-passage-draft-{each(result_names)}"
+  with_tool(() => {
+    write_file(draft, lake)
+    expect run_command("{example} {draft}")
+      == refusal(2, "{draft} is an input, and the results would replace it: choose another --out")
+    expect read_file(draft) == lake.utf8_lossy()
+  })
+}
+
+test "a failure doesn't speak of old histories if there were none" with scenarios {
+  passing = each(0..30)
+  with_tool(() => {
+    main_host().edit_disk(disk => { disk.failing_changes = [passing] })
+    expect not run_command("{example} --tags tags").stderr.contains("old histories")
+  })
+}
+
+test "if the disk stops answering, the message never hides that the histories are gone"
+    with scenarios {
+  with_tool(() => {
+    var has_been_unsure = false
+    for passing in 0..400 {
+      expect run_command(earlier_run).exit_code == 0
+      earlier = all_saved()
+      main_host().edit_disk(disk => { disk.failing_calls = [passing] + List.filled(50, 0) })
+      outcome = run_command("{example} --tags tags")
+      main_host().edit_disk(disk => { disk.failing_calls = [] })
+      if outcome.exit_code == 0 { break }
+      if outcome.stderr.ends_with("the old histories may be gone\n") {
+        has_been_unsure = true
+      } else {
+        expect outcome.stderr.ends_with("the old histories are gone\n") == (all_saved() != earlier)
+      }
+    }
+
+    expect has_been_unsure
+  })
+}
+
+test "an old result that can't be replaced is found before any other is touched" with scenarios {
+  (name, reason) = each(
+    ("discards.csv", "it's a folder"),
+    ("unlisted.csv", "the folder isn't empty"),
+    ("histories.csv", "the folder isn't empty"),
+  )
+  with_tool(() => {
+    expect run_command(earlier_run).exit_code == 0
+    io.remove("out/{name}")
+    write_file("out/{name}/notes", "mine")
+    earlier = all_files()
+    expect run_command("{example} --tags tags")
+      == refusal(3, "the results weren't saved: out/{name}: {reason}")
+    expect all_files() == earlier
+  })
+}
+
+test "read-only histories are replaced and stay so, but read-only discards stop the run"
+    with scenarios {
+  with_tool(() => {
+    new = prepare_for("{example} --tags tags")
+    earlier = all_files()
+    for name in result_names { file_details.chmod("out/{name}", 0o400) }
+    expect run_command("{example} --tags tags")
+      == refusal(3, "the results weren't saved: out/discards.csv: access is denied")
+    expect all_files() == earlier
+
+    file_details.chmod("out/discards.csv", 0o600)
+    expect run_command("{example} --tags tags").exit_code == 0
+    expect all_files() == new and mode_of("histories.csv") == 0o400
+  })
+}
+
+test "histories take a link's place, with the mode of the file that it led to" with scenarios {
+  with_tool(() => {
+    write_file("out/autumn.csv", "mine")
+    file_details.chmod("out/autumn.csv", 0o640)
+    file_details.make_symlink("autumn.csv", "out/histories.csv")
+    file_details.make_symlink("lost", "out/unlisted.csv")
+    expect run_command("{example} --tags tags").exit_code == 0
+    expect mode_of("histories.csv") == 0o640 and mode_of("unlisted.csv") == 0o644
+    expect read_file("out/autumn.csv") == "mine"
   })
 }
