@@ -63,8 +63,8 @@ the same columns, to pass on to their owners. Either may have only its headings.
 
 A run with `--tags` replaces any unlisted.csv in the folder. A run without removes it only if it begins
 with the histories' heading line, byte for byte, since old histories wouldn't belong with the new
-results. Anything else by that name stays, with a warning on standard error, or with none if it's one
-of the run's inputs.
+results. Anything else by that name stays, including any symbolic link, with a warning on standard
+error, or with none if it's one of the run's inputs.
 
 **discards.csv** has a row for each discarded detection of any tag, listed or not, with its receiver,
 its logged and corrected times, and a reason such as this one:
@@ -212,7 +212,8 @@ the other by way of detections in between.
 
 - A list is accepted if it's valid CSV with one `tag` column, no line break in a cell and no blank
   tag, unless it has both a `receiver` and a `time` column. One with a blank tag never is.
-- Nor is one with both of those columns, so no file that would be accepted as a log is accepted as the list.
+- No list is accepted with both of those columns, so no file that would be accepted as a log is
+  accepted as the list.
 - A tag is listed if a row of the file that `--tags` names has it, either as it was logged or in its
   form for spreadsheets, and no other tag is. It's only tested that this form is what histories.csv
   has: the same tag, with a `'` if a spreadsheet would run it.

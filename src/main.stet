@@ -138,7 +138,6 @@ fn run(options: Options) -> Text {
   for at, log in options.logs {
     invariant heard.is_whole and identical(heard.river, checked) and heard.logs.size == at
     invariant every i in 0..at { was_read(options.logs[i], heard.logs[i]) }
-    invariant every io.read_text(_, _) returned text { rows.has_one_line_rows(text) }
 
     read(log, text => heard.read_log(text))
   }

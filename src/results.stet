@@ -52,7 +52,7 @@ spec fn had_headings(path: Path) -> Bool {
   }
 }
 
-fn has_headings(path: Path) -> Bool {
+fn begins_with_headings(path: Path) -> Bool {
   claim if succeeds and result { had_headings(path) }
 
   file = io.open(path) catch io.Error { reason: :denied, .. } { return false }
@@ -72,7 +72,7 @@ fn examine_unlisted(folder: Path, inputs: [cli.File]) -> Unlisted {
   }
 
   if is_among(path, inputs) { return :input }
-  if found.kind is :file and has_headings(path) { :outdated } else { :foreign }
+  if found.kind is :file and begins_with_headings(path) { :outdated } else { :foreign }
 }
 
 // What has become of the old histories, listed or not, and how a failure's message ends to say so.
