@@ -1,45 +1,14 @@
 // These tests run the real main on a simulated machine, first with the files in example/.
-import csv
 import file_details
 import io
 import time
 import server/scenarios {
   CommandResult, check_concurrent, main_host, read_file, run_command, write_file,
 }
-
-const stations: [u8] = embed "../example/stations.csv"
-const clocks: [u8] = embed "../example/clocks.csv"
-const estuary: [u8] = embed "../example/logs/estuary.csv"
-const bridge: [u8] = embed "../example/logs/bridge.csv"
-const weir: [u8] = embed "../example/logs/weir.csv"
-const lake: [u8] = embed "../example/logs/lake.csv"
-
-const setup = "--stations stations --clocks clocks --out out"
-const example = "{setup} --top-speed 2 estuary bridge weir lake"
-
-fn with_tool(scene: fn()) {
-  scenarios.run(
-    main,
-    autostart: false,
-    files: [
-      ("stations", stations),
-      ("clocks", clocks),
-      ("estuary", estuary),
-      ("bridge", bridge),
-      ("weir", weir),
-      ("lake", lake),
-      ("tags", "tag\nA69-101\n".bytes),
-    ],
-    scene,
-  )
-}
-
-fn saved() -> (Text?, Text?) {
-  (read_file("out/histories.csv"), read_file("out/discards.csv"))
-}
-
-fn refusal(exit_code: u8, message: Str) -> CommandResult {
-  CommandResult { exit_code, stderr: "fish-passage: {message}\n" }
+import ./command/dam { dam_clocks, dam_with_ranges, log_of, run_at_dam }
+import ./command/tool {
+  Saved, all_files, clocks, example, headings, lake, nothing, outline, refusal, saved, setup,
+  stations, visit_rows, with_tool,
 }
 
 // By the receivers' own clocks, the fish reached the weir before the bridge and turned around. The
@@ -111,7 +80,7 @@ test "a bad command line is refused" with scenarios {
   )
   with_tool(() => {
     expect run_command("{setup} {options}").exit_code == 2
-    expect saved() == (none, none)
+    expect saved() == nothing
   })
 }
 
@@ -123,7 +92,7 @@ test "a second file of clock checks doesn't silently replace the first" with sce
     )
     expect run_command("{setup} --clocks autumn --top-speed 2 bridge")
       == refusal(2, "--clocks was given twice (see --help)")
-    expect saved() == (none, none)
+    expect saved() == nothing
   })
 }
 
@@ -155,56 +124,8 @@ test "whatever fails, histories are only found beside their own discards" with s
     earlier = saved()
     var exit_code = 0
     simulate(() => { exit_code = run_command(example).exit_code })
-    expect saved() == new or (exit_code != 0 and (saved() == earlier or saved().0 is none))
+    expect saved() == new or (exit_code != 0 and (saved() == earlier or saved().histories is none))
   })
-}
-
-// A second river, with a station on each side of a dam, and two receivers at its mouth.
-const dam_stations = """
-  station,km,receiver
-  Release,0,R1
-  Bend,10,R2
-  Forebay,20,R3
-  Tailrace,20.4,R4
-  Mouth,200,R5
-  Mouth,200,R6
-
-  """
-
-// Every clock was right on the 1st of April and on the 10th of July.
-fn dam_clocks(receivers: Int = 6) -> Text {
-  var text = "receiver,receiver_time,true_time\n"
-  for number in 1..=receivers {
-    for at in ["2026-04-01 00:00:00", "2026-07-10 00:00:00"] { text.add("R{number},{at},{at}\n") }
-  }
-
-  text
-}
-
-// Each entry is a receiver, a time of day on the 1st of May, and a tag.
-fn log_of(entries: [(Str, Str, Str)]) -> Text {
-  lines = entries.map(((receiver, at, tag)) => "{receiver},2026-05-01 {at},{tag}\n")
-  "receiver,time,tag\n{lines.join("")}"
-}
-
-fn run_at_dam(log: Str, checks: Str) -> CommandResult {
-  write_file("stations", dam_stations)
-  write_file("clocks", checks)
-  write_file("log", log)
-  run_command("{setup} --top-speed 2 log")
-}
-
-// Returns the tag, the station and any notes from each row of a saved file.
-fn outline(name: Str) -> List<Text> {
-  text = read_file("out/{name}.csv") else panic("{name} wasn't saved")
-  var reader = csv.named_reader(text, ','), found = List<Text>()
-  while reader.next() {
-    found.push(
-      ["tag", "station", "notes"].filter_map(column => reader.get(column)).join(" ").trim()
-    )
-  }
-
-  found
 }
 
 test "two stations that hear a fish by turns both stay in its history" with scenarios {
@@ -216,7 +137,7 @@ test "two stations that hear a fish by turns both stay in its history" with scen
     ("R3", "03:04:00", "T1"),
   ])
   with_tool(() => {
-    expect run_at_dam(log, dam_clocks()) == CommandResult {
+    expect run_at_dam(log) == CommandResult {
       stdout: "Fish: 1\nDetections: 5 kept, 0 discarded, 0 repeated\n"
         + "Visits: 5, with 4 marked too_fast, 0 marked disputed and 0 marked outside_clock_checks\n",
     }
@@ -240,7 +161,7 @@ test "a false detection that splits a visit doesn't take the visit with it" with
     ("R3", "05:21:00", "T1"),
   ])
   with_tool(() => {
-    expect run_at_dam(log, dam_clocks()) == CommandResult {
+    expect run_at_dam(log) == CommandResult {
       stdout: "Fish: 1\nDetections: 4 kept, 1 discarded, 0 repeated\n"
         + "Visits: 2, with 1 marked too_fast, 0 marked disputed and 0 marked outside_clock_checks\n",
     }
@@ -264,7 +185,7 @@ test "a station confirms a detection up to exactly the gap, but not by a repeat"
     ("R5", "09:00:00", "T2"),
   ])
   with_tool(() => {
-    expect run_at_dam(log, dam_clocks()) == CommandResult {
+    expect run_at_dam(log) == CommandResult {
       stdout: "Fish: 2\nDetections: 5 kept, 4 discarded, 1 repeated\n"
         + "Visits: 4, with 0 marked too_fast, 1 marked disputed and 0 marked outside_clock_checks\n",
     }
@@ -283,7 +204,7 @@ test "a false pair that displaces a journey is marked disputed" with scenarios {
     ("R4", "08:00:00", "T1"),
   ])
   with_tool(() => {
-    outcome = run_at_dam(log, dam_clocks())
+    outcome = run_at_dam(log)
     expect outline("histories") == ["T1 Mouth disputed"]
     expect outline("discards") == ["T1 Release", "T1 Bend", "T1 Forebay", "T1 Tailrace"]
     expect outcome == CommandResult {
@@ -309,7 +230,7 @@ test "a visit may have all three notes, and a longer one isn't disputed" with sc
   ])
   checks = dam_clocks().replace("R5,2026-07-10 00:00:00,2026-07-10 00:00:00\n", "")
   with_tool(() => {
-    expect run_at_dam(log, checks) == CommandResult {
+    expect run_at_dam(log, checks: checks) == CommandResult {
       stdout: "Fish: 2\nDetections: 7 kept, 4 discarded, 0 repeated\n"
         + "Visits: 3, with 1 marked too_fast, 1 marked disputed and 2 marked outside_clock_checks\n",
     }
@@ -326,7 +247,7 @@ test "a clock check with the wrong month gets a warning, and is still used" with
   log = log_of([("R1", "00:00:00", "T1"), ("R2", "03:00:00", "T1"), ("R3", "06:00:00", "T1")])
   checks = dam_clocks().replace("R2,2026-07-10 00:00:00,2026-07", "R2,2026-07-10 00:00:00,2026-08")
   with_tool(() => {
-    expect run_at_dam(log, checks) == CommandResult {
+    expect run_at_dam(log, checks: checks) == CommandResult {
       stdout: "Fish: 1\nDetections: 3 kept, 0 discarded, 0 repeated\n"
         + "Visits: 3, with 0 marked too_fast, 0 marked disputed and 0 marked outside_clock_checks\n",
       stderr: "warning: the clock of receiver R2 lost 2678400 seconds between its checks at "
@@ -370,7 +291,7 @@ fn expect_warnings(stretches: [Stretch], offset: Int) {
 
   with_tool(() => {
     text = "receiver,receiver_time,true_time\n" + checks.reversed().join("").repeat(2)
-    outcome = run_at_dam(log_of([]), text)
+    outcome = run_at_dam(log_of([]), checks: text)
     expect outcome.stderr == expected
     expect outcome.exit_code == 0
   })
@@ -393,7 +314,7 @@ test "a warning is given even if a log is then refused" with scenarios {
   checks = "receiver,receiver_time,true_time\nR1,2026-04-01 00:00:00,2026-04-01 00:00:00\n"
     + "R1,2026-04-02 00:00:00,2926-04-02 00:00:00\n"
   with_tool(() => {
-    outcome = run_at_dam(log_of([("R1", "00:00:00", "T1")]), checks)
+    outcome = run_at_dam(log_of([("R1", "00:00:00", "T1")]), checks: checks)
     expect outcome.exit_code == 1
     expect outcome.stderr.starts_with("warning: the clock of receiver R1 lost ")
     expect outcome.stderr.lines()[1..]
@@ -407,8 +328,8 @@ test "ditto marks in a log don't hide detections" with scenarios {
   log = "receiver,time,tag,note\nR1,2026-05-01 00:00:00,T1,high water\n"
     + "R2,2026-05-01 03:00:00,T1,\"\nR3,2026-05-01 06:00:00,T1,\"\n"
   with_tool(() => {
-    expect run_at_dam(log, dam_clocks()) == refusal(1, "log:3: {line_break}")
-    expect saved() == (none, none)
+    expect run_at_dam(log) == refusal(1, "log:3: {line_break}")
+    expect saved() == nothing
   })
 }
 
@@ -416,48 +337,34 @@ test "ditto marks in the clock file don't hide checks" with scenarios {
   checks = "receiver,receiver_time,true_time,by\nR1,2026-04-01 00:00:00,2026-04-01 00:00:00,\"\n"
     + "R1,2026-07-10 00:10:00,2026-07-10 00:00:00,\"\n"
   with_tool(() => {
-    expect run_at_dam(log_of([("R1", "00:00:00", "T1")]), checks)
+    expect run_at_dam(log_of([("R1", "00:00:00", "T1")]), checks: checks)
       == refusal(1, "clocks:2: {line_break}")
-    expect saved() == (none, none)
+    expect saved() == nothing
   })
 }
 
 test "ditto marks in the stations file don't move a receiver" with scenarios {
   moorings = "station,km,model,receiver\nRelease,0,VR2W,R1\nBend,10,\",R2\nMouth,200,\",R3\n"
+  checks = dam_clocks(3).lines().filter(row => not row.starts_with("R2")).join("\n")
+  log = "receiver,time,tag\nR1,2026-05-01 00:00:00,T1\nR3,2026-05-04 00:00:00,T1\n"
   with_tool(() => {
-    write_file("stations", moorings)
-    write_file("clocks", dam_clocks(3).lines().filter(row => not row.starts_with("R2")).join("\n"))
-    write_file("log", "receiver,time,tag\nR1,2026-05-01 00:00:00,T1\nR3,2026-05-04 00:00:00,T1\n")
-    expect run_command("{setup} --top-speed 2 log") == refusal(1, "stations:3: {line_break}")
-    expect saved() == (none, none)
+    expect run_at_dam(log, moorings: moorings, checks: checks)
+      == refusal(1, "stations:3: {line_break}")
+    expect saved() == nothing
   })
 }
 
 test "the stations file may have quoted cells within one line" with scenarios {
   moorings = "station,km,model,receiver\r\nRelease,0,\"VR2W, left bank\",R1\r\n"
     + "\"Bend\",10,\"on a 6\"\" pipe\",R2\r\nMouth,200,\"\"\"\",R3\r\n"
+  log = log_of([("R1", "00:00:00", "T1"), ("R2", "02:00:00", "T1")])
   with_tool(() => {
-    expect run_with_range(0, log_of_one([("R1", "00:00:00"), ("R2", "02:00:00")]), moorings)
-      == CommandResult {
-        stdout: "Fish: 1\nDetections: 2 kept, 0 discarded, 0 repeated\nVisits: 2, {no_marks}\n",
-      }
+    expect run_at_dam(log, "--range 0", moorings) == CommandResult {
+      stdout: "Fish: 1\nDetections: 2 kept, 0 discarded, 0 repeated\nVisits: 2, {no_marks}\n",
+    }
 
     expect outline("histories") == ["T1 Release", "T1 Bend"]
   })
-}
-
-// The dam's stations, with these cells under range_m.
-fn dam_with_ranges(cells: [Str]) -> Text {
-  var text = "station,km,receiver,range_m\n"
-  for at, line in dam_stations.lines()[1..] { text.add("{line},{cells[at]}\n") }
-  text
-}
-
-fn run_with_range(range: Int, log: Str, moorings: Str = dam_stations) -> CommandResult {
-  write_file("stations", moorings)
-  write_file("clocks", dam_clocks(moorings.lines().size - 1))
-  write_file("log", log)
-  run_command("{setup} --top-speed 2 --range {range} log")
 }
 
 // What a run prints if a station has a range, and nothing is repeated, disputed or estimated.
@@ -479,9 +386,9 @@ fn summary(
 test "a row that gives its station another range is named" with scenarios {
   moorings = dam_with_ranges(["", "", "", "", "500", ""])
   with_tool(() => {
-    expect run_with_range(300, log_of([("R1", "00:00:00", "T1")]), moorings)
+    expect run_at_dam(log_of([("R1", "00:00:00", "T1")]), "--range 300", moorings)
       == refusal(1, "stations:7: station Mouth already has a different range")
-    expect saved() == (none, none)
+    expect saved() == nothing
   })
 }
 
@@ -495,7 +402,7 @@ test "a fish only has to swim from one station's range to the next one's" with s
     ("R2", "01:29:59.999", "T2"),
   ])
   with_tool(() => {
-    outcome = run_with_range(300, log, dam_with_ranges(["100", "", "", "", "", ""]))
+    outcome = run_at_dam(log, "--range 300", dam_with_ranges(["100", "", "", "", "", ""]))
     expect outcome == summary(fish: 2, kept: 5, discarded: 1, visits: 3)
     expect outline("histories") == ["T1 Release", "T1 Bend", "T2 Release"]
     expect read_file("out/discards.csv")
@@ -505,31 +412,19 @@ test "a fish only has to swim from one station's range to the next one's" with s
   })
 }
 
-// Returns the rows of a file of histories, with just the time of day for each time.
-fn visit_rows(name: Str = "histories") -> List<Text> {
-  text = read_file("out/{name}.csv") else panic("the histories weren't saved")
-  text.lines()[1..].map(line => line.replace("2026-05-01T", "").replace(".000Z", ""))
-}
-
-// Each entry is a receiver and a time of day, at which it heard T1.
-fn log_of_one(entries: [(Str, Str)]) -> Text {
-  lines = entries.map(((receiver, at)) => "{receiver},2026-05-01 {at},T1\n")
-  "receiver,time,tag\n{lines.join("")}"
-}
-
 test "stations that overlap and hear a fish by turns give one visit each" with scenarios {
-  log = log_of_one([
-    ("R2", "00:00:00"),
-    ("R2", "00:01:00"),
-    ("R3", "03:00:00"),
-    ("R4", "03:01:00"),
-    ("R3", "03:02:00"),
-    ("R4", "03:03:00"),
-    ("R3", "03:04:00"),
-    ("R4", "03:05:00"),
+  log = log_of([
+    ("R2", "00:00:00", "T1"),
+    ("R2", "00:01:00", "T1"),
+    ("R3", "03:00:00", "T1"),
+    ("R4", "03:01:00", "T1"),
+    ("R3", "03:02:00", "T1"),
+    ("R4", "03:03:00", "T1"),
+    ("R3", "03:04:00", "T1"),
+    ("R4", "03:05:00", "T1"),
   ])
   with_tool(() => {
-    expect run_with_range(300, log) == summary(kept: 8, visits: 3)
+    expect run_at_dam(log, "--range 300") == summary(kept: 8, visits: 3)
     expect visit_rows() == [
       "T1,1,Bend,10,00:00:00,00:01:00,2,,",
       "T1,2,Forebay,20,03:00:00,03:04:00,3,0.876,",
@@ -539,17 +434,17 @@ test "stations that overlap and hear a fish by turns give one visit each" with s
 }
 
 test "a move is measured from the last detection, whichever visit it's in" with scenarios {
-  log = log_of_one([
-    ("R3", "03:00:00"),
-    ("R4", "03:01:00"),
-    ("R3", "03:02:00"),
-    ("R4", "03:03:00"),
-    ("R3", "03:30:00"),
-    ("R2", "04:40:00"),
-    ("R2", "04:41:00"),
+  log = log_of([
+    ("R3", "03:00:00", "T1"),
+    ("R4", "03:01:00", "T1"),
+    ("R3", "03:02:00", "T1"),
+    ("R4", "03:03:00", "T1"),
+    ("R3", "03:30:00", "T1"),
+    ("R2", "04:40:00", "T1"),
+    ("R2", "04:41:00", "T1"),
   ])
   with_tool(() => {
-    expect run_with_range(300, log) == summary(kept: 7, visits: 3, too_fast: 1, enclosed: 1)
+    expect run_at_dam(log, "--range 300") == summary(kept: 7, visits: 3, too_fast: 1, enclosed: 1)
     expect visit_rows() == [
       "T1,1,Forebay,20,03:00:00,03:30:00,3,,",
       "T1,2,Tailrace,20.4,03:01:00,03:03:00,2,,enclosed",
@@ -559,18 +454,18 @@ test "a move is measured from the last detection, whichever visit it's in" with 
 }
 
 fn by_turns() -> Text {
-  log_of_one([
-    ("R3", "03:00:00"),
-    ("R4", "03:01:00"),
-    ("R3", "03:02:00"),
-    ("R4", "03:03:00"),
-    ("R3", "03:04:00"),
+  log_of([
+    ("R3", "03:00:00", "T1"),
+    ("R4", "03:01:00", "T1"),
+    ("R3", "03:02:00", "T1"),
+    ("R4", "03:03:00", "T1"),
+    ("R3", "03:04:00", "T1"),
   ])
 }
 
 test "stations exactly their two ranges apart don't overlap" with scenarios {
   with_tool(() => {
-    expect run_with_range(200, by_turns()) == summary(kept: 5, visits: 5)
+    expect run_at_dam(by_turns(), "--range 200") == summary(kept: 5, visits: 5)
     expect visit_rows() == [
       "T1,1,Forebay,20,03:00:00,03:00:00,1,,",
       "T1,2,Tailrace,20.4,03:01:00,03:01:00,1,0,",
@@ -583,16 +478,16 @@ test "stations exactly their two ranges apart don't overlap" with scenarios {
 
 test "a station only ends the visits that it doesn't overlap" with scenarios {
   moorings = dam_with_ranges(["", "", "300", "300", "", ""]) + "Riffle,20.8,R7,300\n"
-  log = log_of_one([
-    ("R3", "03:00:00"),
-    ("R4", "03:01:00"),
-    ("R7", "03:01:10"),
-    ("R4", "03:01:20"),
-    ("R3", "03:01:30"),
-    ("R4", "03:05:00"),
+  log = log_of([
+    ("R3", "03:00:00", "T1"),
+    ("R4", "03:01:00", "T1"),
+    ("R7", "03:01:10", "T1"),
+    ("R4", "03:01:20", "T1"),
+    ("R3", "03:01:30", "T1"),
+    ("R4", "03:05:00", "T1"),
   ])
   with_tool(() => {
-    expect run_with_range(0, log, moorings) == summary(kept: 6, visits: 4, enclosed: 2)
+    expect run_at_dam(log, "--range 0", moorings) == summary(kept: 6, visits: 4, enclosed: 2)
     expect visit_rows() == [
       "T1,1,Forebay,20,03:00:00,03:00:00,1,,",
       "T1,2,Tailrace,20.4,03:01:00,03:05:00,3,,",
@@ -603,18 +498,18 @@ test "a station only ends the visits that it doesn't overlap" with scenarios {
 }
 
 test "a silence at its own station ends a visit, but a discard doesn't" with scenarios {
-  log = log_of_one([
-    ("R3", "03:00:00"),
-    ("R4", "03:20:00"),
-    ("R5", "03:30:00"),
-    ("R4", "03:50:00"),
-    ("R3", "04:00:00"),
-    ("R4", "04:30:00"),
-    ("R3", "05:00:00.001"),
-    ("R4", "05:00:00.001"),
+  log = log_of([
+    ("R3", "03:00:00", "T1"),
+    ("R4", "03:20:00", "T1"),
+    ("R5", "03:30:00", "T1"),
+    ("R4", "03:50:00", "T1"),
+    ("R3", "04:00:00", "T1"),
+    ("R4", "04:30:00", "T1"),
+    ("R3", "05:00:00.001", "T1"),
+    ("R4", "05:00:00.001", "T1"),
   ])
   with_tool(() => {
-    expect run_with_range(300, log) == summary(kept: 7, discarded: 1, visits: 3)
+    expect run_at_dam(log, "--range 300") == summary(kept: 7, discarded: 1, visits: 3)
     expect visit_rows() == [
       "T1,1,Forebay,20,03:00:00,04:00:00,2,,",
       "T1,2,Tailrace,20.4,03:20:00,05:00:00.001Z,4,,",
@@ -626,28 +521,19 @@ test "a silence at its own station ends a visit, but a discard doesn't" with sce
 test "with every range 0 the results are as without ranges, whatever the option says"
     with scenarios {
   with_tool(() => {
-    outcome = run_with_range(300, by_turns(), dam_with_ranges(["0", "0", "0", "0", "0", "0"]))
+    outcome = run_at_dam(by_turns(), "--range 300", dam_with_ranges(["0", "0", "0", "0", "0", "0"]))
     expect outcome == CommandResult {
       stdout: "Fish: 1\nDetections: 5 kept, 0 discarded, 0 repeated\n"
         + "Visits: 5, with 4 marked too_fast, 0 marked disputed and 0 marked outside_clock_checks\n",
     }
 
     first = saved()
-    expect run_at_dam(by_turns(), dam_clocks()) == outcome
+    expect run_at_dam(by_turns()) == outcome
     expect saved() == first
   })
 }
 
-fn run_with_list(list: Str, log: Str, range: Int = 0) -> CommandResult {
-  write_file("stations", dam_stations)
-  write_file("clocks", dam_clocks())
-  write_file("tags", list)
-  write_file("log", log)
-  run_command("{setup} --top-speed 2 --range {range} --tags tags log")
-}
-
 const no_marks = "with 0 marked too_fast, 0 marked disputed and 0 marked outside_clock_checks"
-const headings = "tag,visit,station,km,arrived,departed,detections,speed_m_s,notes\n"
 
 test "a tag that isn't listed has its history in unlisted.csv" with scenarios {
   log = log_of([
@@ -657,7 +543,7 @@ test "a tag that isn't listed has its history in unlisted.csv" with scenarios {
     ("R2", "02:00:07", "X9"),
   ])
   with_tool(() => {
-    expect run_with_list("tag\nT1\nT2\n", log) == CommandResult {
+    expect run_at_dam(log, list: "tag\nT1\nT2\n") == CommandResult {
       stdout: "Fish: 2\nDetections: 4 kept, 0 discarded, 0 repeated\nVisits: 3, {no_marks}\n"
         + "Tags: 0 listed but not heard, 1 heard but not listed\n",
     }
@@ -677,7 +563,7 @@ test "the tagging sheet will do as the list" with scenarios {
     ("R1", "00:40:00", "t3"),
   ])
   with_tool(() => {
-    expect run_with_list(sheet, log) == CommandResult {
+    expect run_at_dam(log, list: sheet) == CommandResult {
       stdout: "Fish: 2\nDetections: 4 kept, 0 discarded, 0 repeated\nVisits: 3, {no_marks}\n"
         + "Tags: 2 listed but not heard, 1 heard but not listed\n",
     }
@@ -694,9 +580,9 @@ test "old histories will do as the list, even if their tags look like formulas" 
     ("R1", "00:00:00", "A;=1"),
   ])
   with_tool(() => {
-    first = run_at_dam(log, dam_clocks())
+    first = run_at_dam(log)
     histories = read_file("out/histories.csv") else panic("the histories weren't saved")
-    expect run_with_list(histories, log).stdout
+    expect run_at_dam(log, list: histories).stdout
       == first.stdout + "Tags: 0 listed but not heard, 0 heard but not listed\n"
     expect read_file("out/histories.csv") == histories
   })
@@ -713,7 +599,7 @@ test "a tag that isn't listed is still judged, and its detections are counted" w
     ("R2", "01:04:00", "X1"),
   ])
   with_tool(() => {
-    expect run_with_list("tag\nT1\n", log) == CommandResult {
+    expect run_at_dam(log, list: "tag\nT1\n") == CommandResult {
       stdout: "Fish: 1\nDetections: 5 kept, 1 discarded, 1 repeated\nVisits: 1, {no_marks}\n"
         + "Tags: 0 listed but not heard, 1 heard but not listed\n",
     }
@@ -733,7 +619,7 @@ test "only the listed tags' enclosed visits are counted" with scenarios {
     ("R3", "04:02:00", "X1"),
   ])
   with_tool(() => {
-    expect run_with_list("tag\nT1\n", log, range: 300) == CommandResult {
+    expect run_at_dam(log, "--range 300", list: "tag\nT1\n") == CommandResult {
       stdout: "Fish: 1\nDetections: 6 kept, 0 discarded, 0 repeated\nVisits: 2, {no_marks}\n"
         + "Enclosed visits: 1\nTags: 0 listed but not heard, 1 heard but not listed\n",
     }
@@ -743,7 +629,7 @@ test "only the listed tags' enclosed visits are counted" with scenarios {
 test "with a list that has no rows, histories.csv has only its headings" with scenarios {
   log = log_of([("R1", "00:00:00", "T1"), ("R2", "02:00:00", "T1"), ("R1", "00:30:00", "T2")])
   with_tool(() => {
-    expect run_with_list("tag\n", log) == CommandResult {
+    expect run_at_dam(log, list: "tag\n") == CommandResult {
       stdout: "Fish: 0\nDetections: 3 kept, 0 discarded, 0 repeated\nVisits: 0, {no_marks}\n"
         + "Tags: 0 listed but not heard, 2 heard but not listed\n",
     }
@@ -753,9 +639,9 @@ test "with a list that has no rows, histories.csv has only its headings" with sc
 }
 
 test "with every tag listed, unlisted.csv has only its headings" with scenarios {
-  log = log_of_one([("R1", "00:00:00"), ("R2", "02:00:00")])
+  log = log_of([("R1", "00:00:00", "T1"), ("R2", "02:00:00", "T1")])
   with_tool(() => {
-    expect run_with_list("tag\nT1\n", log) == CommandResult {
+    expect run_at_dam(log, list: "tag\nT1\n") == CommandResult {
       stdout: "Fish: 1\nDetections: 2 kept, 0 discarded, 0 repeated\nVisits: 2, {no_marks}\n"
         + "Tags: 0 listed but not heard, 0 heard but not listed\n",
     }
@@ -764,19 +650,15 @@ test "with every tag listed, unlisted.csv has only its headings" with scenarios 
   })
 }
 
-fn all_saved() -> (Text?, Text?, Text?) {
-  (read_file("out/histories.csv"), read_file("out/unlisted.csv"), read_file("out/discards.csv"))
-}
-
 test "a bad or unreadable list is refused, and so is an unlisted tag's bad row" with scenarios {
   log = log_of([("R1", "00:00:00", "T1"), ("R9", "01:00:00", "X9")])
   with_tool(() => {
     expect run_command("{example} --tags lost") == refusal(2, "lost: no such file or folder")
-    expect run_with_list("tag,species\nT1,coho\n,coho\n", log_of_one([("R1", "00:00:00")]))
+    expect run_at_dam(log_of([("R1", "00:00:00", "T1")]), list: "tag,species\nT1,coho\n,coho\n")
       == refusal(1, "tags:3: tag is blank")
-    expect run_with_list("tag\nT1\n", log)
+    expect run_at_dam(log, list: "tag\nT1\n")
       == refusal(1, "log:3: receiver R9 isn't in the stations file")
-    expect all_saved() == (none, none, none)
+    expect saved() == nothing
   })
 }
 
@@ -788,7 +670,7 @@ test "a log isn't taken for the list, even if it has no rows or is also a log" w
       1,
       "first: this looks like a log, not a list of tags: it has a receiver and a time column",
     )
-    expect all_saved() == (none, none, none)
+    expect saved() == nothing
   })
 }
 
@@ -797,7 +679,7 @@ test "a list may say when its fish were tagged, or near which receiver" with sce
     + "T1,2026-04-30 18:00:00,R1\nT2,2026-04-30 18:05:00,R1\n"
   log = log_of([("R1", "00:00:00", "T1"), ("R2", "02:00:00", "T1"), ("R2", "02:00:07", "X9")])
   with_tool(() => {
-    expect run_with_list(sheet, log) == CommandResult {
+    expect run_at_dam(log, list: sheet) == CommandResult {
       stdout: "Fish: 1\nDetections: 3 kept, 0 discarded, 0 repeated\nVisits: 2, {no_marks}\n"
         + "Tags: 1 listed but not heard, 1 heard but not listed\n",
     }
@@ -844,7 +726,7 @@ test "a run without a list leaves the user's own unlisted.csv, and says so" with
     outcome = run_command(example)
     expect read_file("out/unlisted.csv") == notes
     expect outcome == CommandResult { ..usual, stderr: left_alone }
-    expect saved() == results
+    expect saved() == Saved { ..results, unlisted: notes }
 
     // Its tags can still be a list, and a run with a list still replaces it.
     elsewhere = example.replace("--out out", "--out second")
@@ -854,9 +736,6 @@ test "a run without a list leaves the user's own unlisted.csv, and says so" with
     expect outline("unlisted") == ["A69-102 Estuary"]
   })
 }
-
-// Every file on the machine, with its contents.
-fn all_files() -> Map<Text, List<u8>> { main_host().edit_disk(disk => copy disk.files) }
 
 // How many bytes are missing from the end of the heading line.
 type Lost = Int where 0 <= it <= headings.size
@@ -923,19 +802,19 @@ test "whatever fails, unlisted tags are only found beside their own discards" wi
   command = "{example}{each("", " --tags tags")}"
   with_tool(() => {
     expect run_command(command).exit_code == 0
-    new = all_saved()
+    new = saved()
     expect run_command("{setup} --top-speed 2 --tags tags lake").exit_code == 0
-    earlier = all_saved()
+    earlier = saved()
     var exit_code = 0
     simulate(() => { exit_code = run_command(command).exit_code })
     unfinished = [
       earlier,
-      (none, earlier.1, earlier.2),
-      (none, none, earlier.2),
-      (none, none, new.2),
-      (none, new.1, new.2),
+      Saved { unlisted: earlier.unlisted, discards: earlier.discards },
+      Saved { discards: earlier.discards },
+      Saved { discards: new.discards },
+      Saved { unlisted: new.unlisted, discards: new.discards },
     ]
-    expect all_saved() == new or (exit_code != 0 and unfinished.has(all_saved()))
+    expect saved() == new or (exit_code != 0 and unfinished.has(saved()))
   })
 }
 
@@ -1071,7 +950,7 @@ test "if the disk stops answering, the message never hides that the histories ar
     var has_been_unsure = false
     for passing in 0..400 {
       expect run_command(earlier_run).exit_code == 0
-      earlier = all_saved()
+      earlier = saved()
       main_host().edit_disk(disk => { disk.failing_calls = [passing] + List.filled(50, 0) })
       outcome = run_command("{example} --tags tags")
       main_host().edit_disk(disk => { disk.failing_calls = [] })
@@ -1079,7 +958,7 @@ test "if the disk stops answering, the message never hides that the histories ar
       if outcome.stderr.ends_with("the old histories may be gone\n") {
         has_been_unsure = true
       } else {
-        expect outcome.stderr.ends_with("the old histories are gone\n") == (all_saved() != earlier)
+        expect outcome.stderr.ends_with("the old histories are gone\n") == (saved() != earlier)
       }
     }
 
