@@ -7,18 +7,15 @@ import server/scenarios {
 }
 import ./command/dam { dam_clocks, dam_with_ranges, log_of, run_at_dam }
 import ./command/tool {
-  Saved, all_files, clocks, example, headings, lake, nothing, outline, refusal, saved, setup,
-  stations, visit_rows, with_tool,
+  Saved, Tags, all_files, clocks, example, headings, lake, nothing, outline, refusal, saved, setup,
+  stations, summary, visit_rows, with_tool,
 }
 
 // By the receivers' own clocks, the fish reached the weir before the bridge and turned around. The
 // lake's receiver also logged it between those two.
 test "the example's drift is corrected, and its false detection is discarded" with scenarios {
   with_tool(() => {
-    expect run_command(example) == CommandResult {
-      stdout: "Fish: 2\nDetections: 7 kept, 1 discarded, 0 repeated\n"
-        + "Visits: 5, with 0 marked too_fast, 0 marked disputed and 0 marked outside_clock_checks\n",
-    }
+    expect run_command(example) == summary(fish: 2, kept: 7, discarded: 1, visits: 5)
 
     expect read_file("out/histories.csv") == """
       tag,visit,station,km,arrived,departed,detections,speed_m_s,notes
@@ -137,10 +134,7 @@ test "two stations that hear a fish by turns both stay in its history" with scen
     ("R3", "03:04:00", "T1"),
   ])
   with_tool(() => {
-    expect run_at_dam(log) == CommandResult {
-      stdout: "Fish: 1\nDetections: 5 kept, 0 discarded, 0 repeated\n"
-        + "Visits: 5, with 4 marked too_fast, 0 marked disputed and 0 marked outside_clock_checks\n",
-    }
+    expect run_at_dam(log) == summary(kept: 5, visits: 5, too_fast: 4)
 
     expect outline("histories") == [
       "T1 Forebay",
@@ -161,10 +155,7 @@ test "a false detection that splits a visit doesn't take the visit with it" with
     ("R3", "05:21:00", "T1"),
   ])
   with_tool(() => {
-    expect run_at_dam(log) == CommandResult {
-      stdout: "Fish: 1\nDetections: 4 kept, 1 discarded, 0 repeated\n"
-        + "Visits: 2, with 1 marked too_fast, 0 marked disputed and 0 marked outside_clock_checks\n",
-    }
+    expect run_at_dam(log) == summary(kept: 4, discarded: 1, visits: 2, too_fast: 1)
 
     expect outline("histories") == ["T1 Bend", "T1 Forebay too_fast"]
     expect outline("discards") == ["T1 Mouth"]
@@ -185,10 +176,8 @@ test "a station confirms a detection up to exactly the gap, but not by a repeat"
     ("R5", "09:00:00", "T2"),
   ])
   with_tool(() => {
-    expect run_at_dam(log) == CommandResult {
-      stdout: "Fish: 2\nDetections: 5 kept, 4 discarded, 1 repeated\n"
-        + "Visits: 4, with 0 marked too_fast, 1 marked disputed and 0 marked outside_clock_checks\n",
-    }
+    expect run_at_dam(log)
+      == summary(fish: 2, kept: 5, discarded: 4, repeated: 1, visits: 4, disputed: 1)
 
     expect outline("histories") == ["T1 Bend disputed", "T2 Mouth", "T2 Mouth", "T2 Mouth"]
   })
@@ -207,10 +196,7 @@ test "a false pair that displaces a journey is marked disputed" with scenarios {
     outcome = run_at_dam(log)
     expect outline("histories") == ["T1 Mouth disputed"]
     expect outline("discards") == ["T1 Release", "T1 Bend", "T1 Forebay", "T1 Tailrace"]
-    expect outcome == CommandResult {
-      stdout: "Fish: 1\nDetections: 2 kept, 4 discarded, 0 repeated\n"
-        + "Visits: 1, with 0 marked too_fast, 1 marked disputed and 0 marked outside_clock_checks\n",
-    }
+    expect outcome == summary(kept: 2, discarded: 4, visits: 1, disputed: 1)
   })
 }
 
@@ -230,10 +216,8 @@ test "a visit may have all three notes, and a longer one isn't disputed" with sc
   ])
   checks = dam_clocks().replace("R5,2026-07-10 00:00:00,2026-07-10 00:00:00\n", "")
   with_tool(() => {
-    expect run_at_dam(log, checks: checks) == CommandResult {
-      stdout: "Fish: 2\nDetections: 7 kept, 4 discarded, 0 repeated\n"
-        + "Visits: 3, with 1 marked too_fast, 1 marked disputed and 2 marked outside_clock_checks\n",
-    }
+    expect run_at_dam(log, checks: checks)
+      == summary(fish: 2, kept: 7, discarded: 4, visits: 3, too_fast: 1, disputed: 1, estimated: 2)
 
     expect outline("histories") == [
       "T1 Release",
@@ -248,8 +232,7 @@ test "a clock check with the wrong month gets a warning, and is still used" with
   checks = dam_clocks().replace("R2,2026-07-10 00:00:00,2026-07", "R2,2026-07-10 00:00:00,2026-08")
   with_tool(() => {
     expect run_at_dam(log, checks: checks) == CommandResult {
-      stdout: "Fish: 1\nDetections: 3 kept, 0 discarded, 0 repeated\n"
-        + "Visits: 3, with 0 marked too_fast, 0 marked disputed and 0 marked outside_clock_checks\n",
+      ..summary(kept: 3, visits: 3),
       stderr: "warning: the clock of receiver R2 lost 2678400 seconds between its checks at "
         + "2026-04-01T00:00:00.000Z and 2026-08-10T00:00:00.000Z\n",
     }
@@ -359,28 +342,10 @@ test "the stations file may have quoted cells within one line" with scenarios {
     + "\"Bend\",10,\"on a 6\"\" pipe\",R2\r\nMouth,200,\"\"\"\",R3\r\n"
   log = log_of([("R1", "00:00:00", "T1"), ("R2", "02:00:00", "T1")])
   with_tool(() => {
-    expect run_at_dam(log, "--range 0", moorings) == CommandResult {
-      stdout: "Fish: 1\nDetections: 2 kept, 0 discarded, 0 repeated\nVisits: 2, {no_marks}\n",
-    }
+    expect run_at_dam(log, "--range 0", moorings) == summary(kept: 2, visits: 2)
 
     expect outline("histories") == ["T1 Release", "T1 Bend"]
   })
-}
-
-// What a run prints if a station has a range, and nothing is repeated, disputed or estimated.
-fn summary(
-  fish: Int = 1,
-  kept: Int = 0,
-  discarded: Int = 0,
-  visits: Int = 0,
-  too_fast: Int = 0,
-  enclosed: Int = 0,
-) -> CommandResult {
-  CommandResult {
-    stdout: "Fish: {fish}\nDetections: {kept} kept, {discarded} discarded, 0 repeated\n"
-      + "Visits: {visits}, with {too_fast} marked too_fast, 0 marked disputed "
-      + "and 0 marked outside_clock_checks\nEnclosed visits: {enclosed}\n",
-  }
 }
 
 test "a row that gives its station another range is named" with scenarios {
@@ -403,7 +368,7 @@ test "a fish only has to swim from one station's range to the next one's" with s
   ])
   with_tool(() => {
     outcome = run_at_dam(log, "--range 300", dam_with_ranges(["100", "", "", "", "", ""]))
-    expect outcome == summary(fish: 2, kept: 5, discarded: 1, visits: 3)
+    expect outcome == summary(fish: 2, kept: 5, discarded: 1, visits: 3, enclosed: 0)
     expect outline("histories") == ["T1 Release", "T1 Bend", "T2 Release"]
     expect read_file("out/discards.csv")
       == "tag,station,km,time,receiver,receiver_time,reason,notes\n"
@@ -424,7 +389,7 @@ test "stations that overlap and hear a fish by turns give one visit each" with s
     ("R4", "03:05:00", "T1"),
   ])
   with_tool(() => {
-    expect run_at_dam(log, "--range 300") == summary(kept: 8, visits: 3)
+    expect run_at_dam(log, "--range 300") == summary(kept: 8, visits: 3, enclosed: 0)
     expect visit_rows() == [
       "T1,1,Bend,10,00:00:00,00:01:00,2,,",
       "T1,2,Forebay,20,03:00:00,03:04:00,3,0.876,",
@@ -465,7 +430,7 @@ fn by_turns() -> Text {
 
 test "stations exactly their two ranges apart don't overlap" with scenarios {
   with_tool(() => {
-    expect run_at_dam(by_turns(), "--range 200") == summary(kept: 5, visits: 5)
+    expect run_at_dam(by_turns(), "--range 200") == summary(kept: 5, visits: 5, enclosed: 0)
     expect visit_rows() == [
       "T1,1,Forebay,20,03:00:00,03:00:00,1,,",
       "T1,2,Tailrace,20.4,03:01:00,03:01:00,1,0,",
@@ -509,7 +474,7 @@ test "a silence at its own station ends a visit, but a discard doesn't" with sce
     ("R4", "05:00:00.001", "T1"),
   ])
   with_tool(() => {
-    expect run_at_dam(log, "--range 300") == summary(kept: 7, discarded: 1, visits: 3)
+    expect run_at_dam(log, "--range 300") == summary(kept: 7, discarded: 1, visits: 3, enclosed: 0)
     expect visit_rows() == [
       "T1,1,Forebay,20,03:00:00,04:00:00,2,,",
       "T1,2,Tailrace,20.4,03:20:00,05:00:00.001Z,4,,",
@@ -522,18 +487,13 @@ test "with every range 0 the results are as without ranges, whatever the option 
     with scenarios {
   with_tool(() => {
     outcome = run_at_dam(by_turns(), "--range 300", dam_with_ranges(["0", "0", "0", "0", "0", "0"]))
-    expect outcome == CommandResult {
-      stdout: "Fish: 1\nDetections: 5 kept, 0 discarded, 0 repeated\n"
-        + "Visits: 5, with 4 marked too_fast, 0 marked disputed and 0 marked outside_clock_checks\n",
-    }
+    expect outcome == summary(kept: 5, visits: 5, too_fast: 4)
 
     first = saved()
     expect run_at_dam(by_turns()) == outcome
     expect saved() == first
   })
 }
-
-const no_marks = "with 0 marked too_fast, 0 marked disputed and 0 marked outside_clock_checks"
 
 test "a tag that isn't listed has its history in unlisted.csv" with scenarios {
   log = log_of([
@@ -543,10 +503,8 @@ test "a tag that isn't listed has its history in unlisted.csv" with scenarios {
     ("R2", "02:00:07", "X9"),
   ])
   with_tool(() => {
-    expect run_at_dam(log, list: "tag\nT1\nT2\n") == CommandResult {
-      stdout: "Fish: 2\nDetections: 4 kept, 0 discarded, 0 repeated\nVisits: 3, {no_marks}\n"
-        + "Tags: 0 listed but not heard, 1 heard but not listed\n",
-    }
+    expect run_at_dam(log, list: "tag\nT1\nT2\n")
+      == summary(fish: 2, kept: 4, visits: 3, tags: Tags { unheard: 0, unlisted: 1 })
 
     expect outline("histories") == ["T1 Release", "T1 Bend", "T2 Release"]
     expect visit_rows("unlisted") == ["X9,1,Bend,10,02:00:07,02:00:07,1,,"]
@@ -563,10 +521,8 @@ test "the tagging sheet will do as the list" with scenarios {
     ("R1", "00:40:00", "t3"),
   ])
   with_tool(() => {
-    expect run_at_dam(log, list: sheet) == CommandResult {
-      stdout: "Fish: 2\nDetections: 4 kept, 0 discarded, 0 repeated\nVisits: 3, {no_marks}\n"
-        + "Tags: 2 listed but not heard, 1 heard but not listed\n",
-    }
+    expect run_at_dam(log, list: sheet)
+      == summary(fish: 2, kept: 4, visits: 3, tags: Tags { unheard: 2, unlisted: 1 })
 
     expect outline("unlisted") == ["t3 Release"]
   })
@@ -599,10 +555,9 @@ test "a tag that isn't listed is still judged, and its detections are counted" w
     ("R2", "01:04:00", "X1"),
   ])
   with_tool(() => {
-    expect run_at_dam(log, list: "tag\nT1\n") == CommandResult {
-      stdout: "Fish: 1\nDetections: 5 kept, 1 discarded, 1 repeated\nVisits: 1, {no_marks}\n"
-        + "Tags: 0 listed but not heard, 1 heard but not listed\n",
-    }
+    tags = Tags { unheard: 0, unlisted: 1 }
+    expect run_at_dam(log, list: "tag\nT1\n")
+      == summary(kept: 5, discarded: 1, repeated: 1, visits: 1, tags: tags)
 
     expect outline("unlisted") == ["X1 Release", "X1 Bend too_fast"]
     expect outline("discards") == ["X1 Mouth"]
@@ -619,20 +574,16 @@ test "only the listed tags' enclosed visits are counted" with scenarios {
     ("R3", "04:02:00", "X1"),
   ])
   with_tool(() => {
-    expect run_at_dam(log, "--range 300", list: "tag\nT1\n") == CommandResult {
-      stdout: "Fish: 1\nDetections: 6 kept, 0 discarded, 0 repeated\nVisits: 2, {no_marks}\n"
-        + "Enclosed visits: 1\nTags: 0 listed but not heard, 1 heard but not listed\n",
-    }
+    expect run_at_dam(log, "--range 300", list: "tag\nT1\n")
+      == summary(kept: 6, visits: 2, enclosed: 1, tags: Tags { unheard: 0, unlisted: 1 })
   })
 }
 
 test "with a list that has no rows, histories.csv has only its headings" with scenarios {
   log = log_of([("R1", "00:00:00", "T1"), ("R2", "02:00:00", "T1"), ("R1", "00:30:00", "T2")])
   with_tool(() => {
-    expect run_at_dam(log, list: "tag\n") == CommandResult {
-      stdout: "Fish: 0\nDetections: 3 kept, 0 discarded, 0 repeated\nVisits: 0, {no_marks}\n"
-        + "Tags: 0 listed but not heard, 2 heard but not listed\n",
-    }
+    expect run_at_dam(log, list: "tag\n")
+      == summary(fish: 0, kept: 3, tags: Tags { unheard: 0, unlisted: 2 })
 
     expect read_file("out/histories.csv") == headings
   })
@@ -641,10 +592,8 @@ test "with a list that has no rows, histories.csv has only its headings" with sc
 test "with every tag listed, unlisted.csv has only its headings" with scenarios {
   log = log_of([("R1", "00:00:00", "T1"), ("R2", "02:00:00", "T1")])
   with_tool(() => {
-    expect run_at_dam(log, list: "tag\nT1\n") == CommandResult {
-      stdout: "Fish: 1\nDetections: 2 kept, 0 discarded, 0 repeated\nVisits: 2, {no_marks}\n"
-        + "Tags: 0 listed but not heard, 0 heard but not listed\n",
-    }
+    expect run_at_dam(log, list: "tag\nT1\n")
+      == summary(kept: 2, visits: 2, tags: Tags { unheard: 0, unlisted: 0 })
 
     expect read_file("out/unlisted.csv") == headings
   })
@@ -679,10 +628,8 @@ test "a list may say when its fish were tagged, or near which receiver" with sce
     + "T1,2026-04-30 18:00:00,R1\nT2,2026-04-30 18:05:00,R1\n"
   log = log_of([("R1", "00:00:00", "T1"), ("R2", "02:00:00", "T1"), ("R2", "02:00:07", "X9")])
   with_tool(() => {
-    expect run_at_dam(log, list: sheet) == CommandResult {
-      stdout: "Fish: 1\nDetections: 3 kept, 0 discarded, 0 repeated\nVisits: 2, {no_marks}\n"
-        + "Tags: 1 listed but not heard, 1 heard but not listed\n",
-    }
+    expect run_at_dam(log, list: sheet)
+      == summary(kept: 3, visits: 2, tags: Tags { unheard: 1, unlisted: 1 })
   })
 }
 

@@ -32,6 +32,36 @@ pub fn with_tool(scene: fn()) {
   )
 }
 
+// How many tags were listed but not heard, and heard but not listed.
+pub data Tags { unheard: Int, unlisted: Int }
+
+// What a run that succeeds prints. It only has a line for `enclosed` if a station has a range, and
+// one for `tags` if there's a list.
+pub fn summary(
+  fish: Int = 1,
+  kept: Int = 0,
+  discarded: Int = 0,
+  repeated: Int = 0,
+  visits: Int = 0,
+  too_fast: Int = 0,
+  disputed: Int = 0,
+  estimated: Int = 0,
+  enclosed: Int? = none,
+  tags: Tags? = none,
+) -> CommandResult {
+  var stdout = "Fish: {fish}\n"
+    + "Detections: {kept} kept, {discarded} discarded, {repeated} repeated\n"
+    + "Visits: {visits}, with {too_fast} marked too_fast, {disputed} marked disputed "
+    + "and {estimated} marked outside_clock_checks\n"
+  if enclosed is some(count) { stdout.add("Enclosed visits: {count}\n") }
+  if tags is some(count) {
+    stdout.add("Tags: {count.unheard} listed but not heard, ")
+    stdout.add("{count.unlisted} heard but not listed\n")
+  }
+
+  CommandResult { stdout }
+}
+
 pub fn refusal(exit_code: u8, message: Str) -> CommandResult {
   CommandResult { exit_code, stderr: "fish-passage: {message}\n" }
 }
