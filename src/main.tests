@@ -7,7 +7,6 @@ import ./command/tool { example, nothing, refusal, saved, setup, summary, with_t
 test "the example's drift is corrected, and its false detection is discarded" with scenarios {
   with_tool(() => {
     expect run_command(example) == summary(fish: 2, kept: 7, discarded: 1, visits: 5)
-
     expect read_file("out/histories.csv") == """
       tag,visit,station,km,arrived,departed,detections,speed_m_s,notes
       A69-101,1,Estuary,0,2026-05-10T20:00:00.000Z,2026-05-10T20:02:00.000Z,2,,

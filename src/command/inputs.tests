@@ -60,6 +60,19 @@ test "a bad input is named, and the last results stay" with scenarios {
   })
 }
 
+test "a clock that runs backward is refused, and its receiver is named" with scenarios {
+  checks = dam_clocks().replace("R2,2026-07-10 00:00:00,2026", "R2,2026-07-10 00:00:00,2025")
+  with_tool(() => {
+    expect run_at_dam(log_of([("R1", "00:00:00", "T1")]), checks: checks) == refusal(
+      1,
+      "clocks: the clock of receiver R2 doesn't run forward between two checks: "
+        + "it showed 2026-04-01T00:00:00.000Z at 2026-04-01T00:00:00.000Z, "
+        + "and 2026-07-10T00:00:00.000Z at 2025-07-10T00:00:00.000Z",
+    )
+    expect saved() == nothing
+  })
+}
+
 test "a row that gives its station another range is named" with scenarios {
   moorings = dam_with_ranges(["", "", "", "", "500", ""])
   with_tool(() => {
@@ -105,7 +118,6 @@ test "the stations file may have quoted cells within one line" with scenarios {
   log = log_of([("R1", "00:00:00", "T1"), ("R2", "02:00:00", "T1")])
   with_tool(() => {
     expect run_at_dam(log, "--range 0", moorings) == summary(kept: 2, visits: 2)
-
     expect outline("histories") == ["T1 Release", "T1 Bend"]
   })
 }

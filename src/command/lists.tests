@@ -17,7 +17,6 @@ test "a tag that isn't listed has its history in unlisted.csv" with scenarios {
   with_tool(() => {
     expect run_at_dam(log, list: "tag\nT1\nT2\n")
       == summary(fish: 2, kept: 4, visits: 3, tags: Tags { unheard: 0, unlisted: 1 })
-
     expect outline("histories") == ["T1 Release", "T1 Bend", "T2 Release"]
     expect visit_rows("unlisted") == ["X9,1,Bend,10,02:00:07,02:00:07,1,,"]
   })
@@ -37,7 +36,6 @@ test "a tag that isn't listed is still judged, and its detections are counted" w
     tags = Tags { unheard: 0, unlisted: 1 }
     expect run_at_dam(log, list: "tag\nT1\n")
       == summary(kept: 5, discarded: 1, repeated: 1, visits: 1, tags: tags)
-
     expect outline("unlisted") == ["X1 Release", "X1 Bend too_fast"]
     expect outline("discards") == ["X1 Mouth"]
   })
@@ -63,7 +61,6 @@ test "with a list that has no rows, histories.csv has only its headings" with sc
   with_tool(() => {
     expect run_at_dam(log, list: "tag\n")
       == summary(fish: 0, kept: 3, tags: Tags { unheard: 0, unlisted: 2 })
-
     expect read_file("out/histories.csv") == headings
   })
 }
@@ -73,7 +70,6 @@ test "with every tag listed, unlisted.csv has only its headings" with scenarios 
   with_tool(() => {
     expect run_at_dam(log, list: "tag\nT1\n")
       == summary(kept: 2, visits: 2, tags: Tags { unheard: 0, unlisted: 0 })
-
     expect read_file("out/unlisted.csv") == headings
   })
 }
@@ -92,7 +88,6 @@ test "the tagging sheet will do as the list" with scenarios {
   with_tool(() => {
     expect run_at_dam(log, list: sheet)
       == summary(fish: 2, kept: 4, visits: 3, tags: Tags { unheard: 2, unlisted: 1 })
-
     expect outline("unlisted") == ["t3 Release"]
   })
 }

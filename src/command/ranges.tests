@@ -1,6 +1,6 @@
 // Runs in which stations hear a fish from some way off.
 import server/scenarios { read_file }
-import ./dam { dam_with_ranges, log_of, run_at_dam }
+import ./dam { dam_clocks, dam_with_ranges, log_of, run_at_dam }
 import ./tool { outline, saved, summary, visit_rows, with_tool }
 
 fn by_turns() -> Text {
@@ -125,6 +125,38 @@ test "a silence at its own station ends a visit, but a discard doesn't" with sce
       "T1,1,Forebay,20,03:00:00,04:00:00,2,,",
       "T1,2,Tailrace,20.4,03:20:00,05:00:00.001Z,4,,",
       "T1,3,Forebay,20,05:00:00.001Z,05:00:00.001Z,1,,",
+    ]
+  })
+}
+
+// Forebay hears the fish throughout, while it goes from Bend to Tailrace in a minute.
+test "a visit may have all four notes, in their order" with scenarios {
+  log = log_of([
+    ("R3", "03:00:00", "T1"),
+    ("R2", "03:01:00", "T1"),
+    ("R2", "03:02:00", "T1"),
+    ("R4", "03:03:00", "T1"),
+    ("R5", "03:04:00", "T1"),
+    ("R1", "03:04:30", "T1"),
+    ("R4", "03:05:00", "T1"),
+    ("R3", "03:10:00", "T1"),
+  ])
+  moorings = dam_with_ranges(["", "", "15000", "", "", ""])
+  checks = dam_clocks().replace("R4,2026-07-10 00:00:00,2026-07-10 00:00:00\n", "")
+  with_tool(() => {
+    expect run_at_dam(log, moorings: moorings, checks: checks) == summary(
+      kept: 6,
+      discarded: 2,
+      visits: 3,
+      too_fast: 1,
+      disputed: 1,
+      estimated: 1,
+      enclosed: 2,
+    )
+    expect outline("histories") == [
+      "T1 Forebay",
+      "T1 Bend enclosed",
+      "T1 Tailrace too_fast disputed enclosed outside_clock_checks",
     ]
   })
 }

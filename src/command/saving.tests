@@ -4,9 +4,10 @@ import io
 import server/scenarios {
   CommandResult, check_concurrent, main_host, read_file, run_command, write_file,
 }
+import ./dam { log_of, run_at_dam }
 import ./tool {
-  Saved, all_files, clocks, example, headings, lake, outline, refusal, saved, setup, stations,
-  with_tool,
+  Saved, Tags, all_files, clocks, example, headings, lake, outline, refusal, saved, setup, stations,
+  summary, with_tool,
 }
 
 const result_names = ["histories.csv", "unlisted.csv", "discards.csv"]
@@ -306,6 +307,24 @@ test "an old result that can't be replaced is found before any other is touched"
     expect run_command("{example} --tags tags")
       == refusal(3, "the results weren't saved: out/{name}: {reason}")
     expect all_files() == earlier
+  })
+}
+
+test "old unlisted histories outlast a refused save, and will still do as a list" with scenarios {
+  with_tool(() => {
+    write_file("out/histories.csv/notes.txt", "mine\n")
+    write_file(
+      "out/unlisted.csv",
+      "{headings}X9,1,Bend,10,2026-05-01T02:00:00.000Z,2026-05-01T02:00:00.000Z,1,,\n",
+    )
+    earlier = saved()
+    expect run_at_dam(log_of([("R1", "00:00:00", "T1")]))
+      == refusal(3, "the results weren't saved: out/histories.csv: the folder isn't empty")
+    expect saved() == earlier
+
+    elsewhere = setup.replace("--out out", "--out second")
+    expect run_command("{elsewhere} --top-speed 2 --tags out/unlisted.csv log")
+      == summary(fish: 0, kept: 1, tags: Tags { unheard: 1, unlisted: 1 })
   })
 }
 
