@@ -154,8 +154,9 @@ fn run(options: Options) -> Text {
   }
 
   if found is :foreign {
-    warning = "warning: {options.out.text()}/{results.unlisted_name} was left as it is, "
-      + "since it doesn't look like a file of histories"
+    warning =
+      "warning: {options.out.text()}/{results.Output.unlisted.file_name} was left as it is, "
+        + "since it doesn't look like a file of histories"
     Log.line(system.unquoted_line(warning))
   }
 

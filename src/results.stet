@@ -4,32 +4,34 @@ import file_details
 import io
 import ./report { Report, history_headings }
 
-pub const histories_name = "histories.csv"
-pub const unlisted_name = "unlisted.csv"
-pub const discards_name = "discards.csv"
-const names = [histories_name, unlisted_name, discards_name]
+pub table Output | file_name: Str {
+  histories      | "histories.csv"
+  unlisted       | "unlisted.csv"
+  discards       | "discards.csv"
+}
 
-fn histories_in(folder: Path) -> Path { "{folder}/{histories_name}" }
-fn unlisted_in(folder: Path) -> Path { "{folder}/{unlisted_name}" }
-fn discards_in(folder: Path) -> Path { "{folder}/{discards_name}" }
+fn path_of(folder: Path, output: Output) -> Path { "{folder}/{output.file_name}" }
 
 // Where a result is written before it takes the old one's place.
-fn draft_in(folder: Path, name: Str) -> Path { "{folder}/.fish-passage-draft-{name}" }
+fn draft_of(folder: Path, output: Output) -> Path {
+  "{folder}/.fish-passage-draft-{output.file_name}"
+}
 
 // Whether saving in this folder would replace the file, or remove it as a draft.
 pub fn would_replace(folder: Path, file: Path, has_list: Bool) -> Bool {
   claim if succeeds and not result {
-    (every output in [histories_in(folder), discards_in(folder)] {
-      io.is_same_file(output, file) returned false
-    })
-      and (not has_list or io.is_same_file(unlisted_in(folder), file) returned false)
-      and every name in names { io.is_same_file(draft_in(folder, name), file) returned false }
+    io.is_same_file(path_of(folder, :histories), file) returned false
+      and io.is_same_file(path_of(folder, :discards), file) returned false
+      and (not has_list or io.is_same_file(path_of(folder, :unlisted), file) returned false)
+      and every output in Output.all {
+        io.is_same_file(draft_of(folder, output), file) returned false
+      }
   }
 
-  io.is_same_file(histories_in(folder), file)
-    or io.is_same_file(discards_in(folder), file)
-    or (has_list and io.is_same_file(unlisted_in(folder), file))
-    or names.any(name => io.is_same_file(draft_in(folder, name), file))
+  io.is_same_file(path_of(folder, :histories), file)
+    or io.is_same_file(path_of(folder, :discards), file)
+    or (has_list and io.is_same_file(path_of(folder, :unlisted), file))
+    or Output.all.any(output => io.is_same_file(draft_of(folder, output), file))
 }
 
 fn is_among(path: Path, inputs: [cli.File]) -> Bool {
@@ -62,7 +64,7 @@ fn begins_with_headings(path: Path) -> Bool {
 
 // Finds what's there, for a run without a list.
 fn examine_unlisted(folder: Path, inputs: [cli.File]) -> Unlisted {
-  path = unlisted_in(folder)
+  path = path_of(folder, :unlisted)
   found = io.stat_no_follow(path) else return :absent
 
   // No run makes a link, and one may lead where this program can't look, so it isn't followed.
@@ -105,9 +107,9 @@ pub fn save(folder: Path, report: Report, inputs: [cli.File]) -> Unlisted {
       and if has_list {
         unlisted is :outdated
       } else {
-        (unlisted is :outdated) == had_headings(unlisted_in(folder))
+        (unlisted is :outdated) == had_headings(path_of(folder, :unlisted))
           and (unlisted is not :outdated or every file in inputs {
-            io.is_same_file(unlisted_in(folder), file.path()) returned false
+            io.is_same_file(path_of(folder, :unlisted), file.path()) returned false
           })
       }
   }
@@ -134,16 +136,16 @@ pub fn save(folder: Path, report: Report, inputs: [cli.File]) -> Unlisted {
 fn remove_drafts(folder: Path) {
   claim never uses files except [io.remove]
   claim before io.remove(path, _) {
-    any name in names { path == draft_in(folder, name) }
+    any output in Output.all { path == draft_of(folder, output) }
   }
 
-  for name in names { io.remove(draft_in(folder, name), durable: false) }
+  for output in Output.all { io.remove(draft_of(folder, output), durable: false) }
 }
 
 // Whether the draft of this result has been written in full, and synced.
-spec fn is_drafted(folder: Path, name: Str, contents: Str) -> Bool {
+spec fn is_drafted(folder: Path, output: Output, contents: Str) -> Bool {
   any io.stage(_, written, at, durable) returned _ {
-    at == draft_in(folder, name) and written == contents and durable
+    at == draft_of(folder, output) and written == contents and durable
   }
 }
 
@@ -152,41 +154,47 @@ spec fn is_drafted(folder: Path, name: Str, contents: Str) -> Bool {
 fn write_drafts(folder: Path, report: Report) {
   claim never uses files except [files.read, io.stage, io.open_to_write]
   claim before io.stage(_, _, at, _) {
-    any name in names { at == draft_in(folder, name) }
+    any output in Output.all { at == draft_of(folder, output) }
   }
 
   claim if succeeds {
-    is_drafted(folder, discards_name, report.discards)
-      and is_drafted(folder, histories_name, report.histories)
-      and (if report.unlisted is some(unlisted) { is_drafted(folder, unlisted_name, unlisted) })
+    is_drafted(folder, :discards, report.discards)
+      and is_drafted(folder, :histories, report.histories)
+      and (if report.unlisted is some(unlisted) { is_drafted(folder, :unlisted, unlisted) })
       and io.stage.calls.size == (if report.unlisted is none { 2 } else { 3 })
   }
 
-  // discards.csv only replaces a file that the user may write, which a rename doesn't check.
-  io.stage(discards_in(folder), report.discards, at: draft_in(folder, discards_name))
-  if io.exists(discards_in(folder)) { _ = io.open_to_write(discards_in(folder), durable: false) }
-
-  if report.unlisted is some(unlisted) { draft_histories(folder, unlisted_name, unlisted) }
-  draft_histories(folder, histories_name, report.histories)
+  draft_discards(folder, report.discards)
+  if report.unlisted is some(unlisted) { draft_histories(folder, :unlisted, unlisted) }
+  draft_histories(folder, :histories, report.histories)
 }
 
-// Histories may replace anything that can be removed. In place of a link, they get the permissions
-// of the file that it leads to.
-fn draft_histories(folder: Path, name: Str, contents: Str) {
-  path: Path = "{folder}/{name}"
-  draft = draft_in(folder, name)
+// `put_in_place` never removes the old discards, but renames the draft over them, once the old
+// histories are gone. So whatever should stop that has to be found here: a folder by that name, or
+// a file that the user may not write, which a rename wouldn't check.
+fn draft_discards(folder: Path, contents: Str) {
+  path = path_of(folder, :discards)
+  io.stage(path, contents, at: draft_of(folder, :discards))
+  if io.exists(path) { _ = io.open_to_write(path, durable: false) }
+}
+
+// `put_in_place` removes the old histories, listed or not, so the new ones may replace anything
+// that can be removed, even a read-only file. In place of a link, they get the permissions of the
+// file that it leads to.
+fn draft_histories(folder: Path, output: Output, contents: Str) {
+  (path, draft) = (path_of(folder, output), draft_of(folder, output))
   (kind, kind_at_end) = (io.stat_no_follow(path)?.kind, io.stat(path)?.kind)
   if kind == :folder and not io.list_names(path).is_empty() { fail io.error(path, :not_empty) }
 
-  model = if kind_at_end != :file {
-    draft  // There's no such file yet, so it gets the usual permissions.
+  permissions_from = if kind_at_end != :file {
+    draft  // That doesn't exist yet, so the draft gets the usual permissions.
   } else if kind == :link {
-    file_details.resolve_inside(folder, name, :follow)
+    file_details.resolve_inside(folder, output.file_name, :follow)
   } else {
     path
   }
 
-  io.stage(model, contents, at: draft)
+  io.stage(permissions_from, contents, at: draft)
 }
 
 // The old histories go first, listed or not, and the new ones come last. So if a run is cut short,
@@ -196,27 +204,29 @@ fn put_in_place(folder: Path, has_list: Bool, unlisted: Unlisted) {
   claim before io.remove(path, durable) {
     durable
       and if io.remove called {
-        path == unlisted_in(folder) and unlisted is :outdated
+        path == path_of(folder, :unlisted) and unlisted is :outdated
       } else {
-        path == histories_in(folder)
+        path == path_of(folder, :histories)
       }
   }
 
   claim before io.rename(_, _, durable) {
     durable
       and io.rename never failed
-      and io.remove(histories_in(folder)) returned _
-      and (unlisted is not :outdated or io.remove(unlisted_in(folder)) returned _)
+      and io.remove(path_of(folder, :histories)) returned _
+      and (unlisted is not :outdated or io.remove(path_of(folder, :unlisted)) returned _)
   }
 
   claim before io.rename(from, to, _) {
     if io.rename never called {
-      from == draft_in(folder, discards_name) and to == discards_in(folder)
+      from == draft_of(folder, :discards) and to == path_of(folder, :discards)
     } else if has_list and io.rename.calls.size == 1 {
-      from == draft_in(folder, unlisted_name) and to == unlisted_in(folder) and io.rename returned _
+      from == draft_of(folder, :unlisted)
+        and to == path_of(folder, :unlisted)
+        and io.rename returned _
     } else {
-      from == draft_in(folder, histories_name)
-        and to == histories_in(folder)
+      from == draft_of(folder, :histories)
+        and to == path_of(folder, :histories)
         and io.rename returned _
     }
   }
@@ -227,14 +237,14 @@ fn put_in_place(folder: Path, has_list: Bool, unlisted: Unlisted) {
 
   var fate = Fate.kept
   {
-    remove_histories(histories_in(folder), edit fate)
-    if unlisted is :outdated { remove_histories(unlisted_in(folder), edit fate) }
-    io.rename(draft_in(folder, discards_name), discards_in(folder))
+    remove_histories(path_of(folder, :histories), edit fate)
+    if unlisted is :outdated { remove_histories(path_of(folder, :unlisted), edit fate) }
+    io.rename(draft_of(folder, :discards), path_of(folder, :discards))
     if has_list {
-      io.rename(draft_in(folder, unlisted_name), unlisted_in(folder))
+      io.rename(draft_of(folder, :unlisted), path_of(folder, :unlisted))
     }
 
-    io.rename(draft_in(folder, histories_name), histories_in(folder))
+    io.rename(draft_of(folder, :histories), path_of(folder, :histories))
   } catch cause {
     fail NotInPlace { cause, fate }
   }
