@@ -144,7 +144,7 @@ fn run(options: Options) -> Text {
 
   limits = Limits { top_speed: options.top_speed.units, visit_gap: options.visit_gap.ms() }
   finished = report.write(heard, limits, list)
-  found = results.save(options.out.path(), finished, inputs) catch e {
+  plan = results.save(options.out.path(), finished, inputs) catch e {
     reason = match e {
       io.Error(cause) => cause.unquoted()
       results.NotInPlace(late) => "{late.cause.unquoted()}{late.fate.remark}"
@@ -153,7 +153,7 @@ fn run(options: Options) -> Text {
     fail Failure { fault: :cannot_save, message: "the results weren't saved: {reason}" }
   }
 
-  if found is :foreign {
+  if plan is :leave_and_warn {
     warning =
       "warning: {options.out.text()}/{results.Output.unlisted.file_name} was left as it is, "
         + "since it doesn't look like a file of histories"

@@ -44,8 +44,12 @@ fn is_among(path: Path, inputs: [cli.File]) -> Bool {
   false
 }
 
-// What has the name unlisted.csv as a run begins to save. `outdated` has to go.
-pub type Unlisted = absent | input | outdated | foreign
+// What a run does about unlisted.csv.
+pub type UnlistedPlan =
+  | write           // There's a list, so it's one of the results, whatever has that name now.
+  | remove          // It holds old histories, which wouldn't belong with the new results.
+  | ignore          // There's nothing by that name, or it's one of the inputs.
+  | leave_and_warn  // It's anything else, which may be the user's own.
 
 // Whether the file was read, and found to begin as a file of histories does.
 spec fn had_headings(path: Path) -> Bool {
@@ -62,19 +66,19 @@ fn begins_with_headings(path: Path) -> Bool {
   file.read_exact(0, headings.size) is some(line) and line == headings
 }
 
-// Finds what's there, for a run without a list.
-fn examine_unlisted(folder: Path, inputs: [cli.File]) -> Unlisted {
+fn plan_for_unlisted(folder: Path, report: Report, inputs: [cli.File]) -> UnlistedPlan {
+  if report.unlisted is not none { return :write }
   path = path_of(folder, :unlisted)
-  found = io.stat_no_follow(path) else return :absent
+  found = io.stat_no_follow(path) else return :ignore
 
   // No run makes a link, and one may lead where this program can't look, so it isn't followed.
   if found.kind is :link {
     is_input = inputs.any(file => io.stat_no_follow(file.path()) == found)
-    return if is_input { :input } else { :foreign }
+    return if is_input { :ignore } else { :leave_and_warn }
   }
 
-  if is_among(path, inputs) { return :input }
-  if found.kind is :file and begins_with_headings(path) { :outdated } else { :foreign }
+  if is_among(path, inputs) { return :ignore }
+  if found.kind is :file and begins_with_headings(path) { :remove } else { :leave_and_warn }
 }
 
 // What has become of the old histories, listed or not, and how a failure's message ends to say so.
@@ -88,7 +92,7 @@ pub table Fate | remark: Str {
 pub data NotInPlace { cause: io.Error, fate: Fate }
 
 // Nothing old is touched until every new result is on the disk, as a draft.
-pub fn save(folder: Path, report: Report, inputs: [cli.File]) -> Unlisted {
+pub fn save(folder: Path, report: Report, inputs: [cli.File]) -> UnlistedPlan {
   claim never uses files except [
     files.read,
     io.make_folders,
@@ -100,18 +104,14 @@ pub fn save(folder: Path, report: Report, inputs: [cli.File]) -> Unlisted {
 
   claim before remove_drafts(from) { from == folder and io.lock returned _ }
   claim before write_drafts(to, _) { to == folder and io.lock returned _ }
-  claim before put_in_place(to, has_list, unlisted) {
+  claim before put_in_place(to, plan) {
+    unlisted = path_of(folder, :unlisted)
     to == folder
       and write_drafts(folder, report) returned _
-      and has_list == (report.unlisted is not none)
-      and if has_list {
-        unlisted is :outdated
-      } else {
-        (unlisted is :outdated) == had_headings(path_of(folder, :unlisted))
-          and (unlisted is not :outdated or every file in inputs {
-            io.is_same_file(path_of(folder, :unlisted), file.path()) returned false
-          })
-      }
+      and (plan is :write) == (report.unlisted is not none)
+      and (plan is :write or (plan is :remove) == had_headings(unlisted))
+      and (plan is not :remove
+        or every file in inputs { io.is_same_file(unlisted, file.path()) returned false })
   }
 
   claim if succeeds { put_in_place returned _ }
@@ -120,12 +120,11 @@ pub fn save(folder: Path, report: Report, inputs: [cli.File]) -> Unlisted {
   _lock = io.lock("{folder}/")
   remove_drafts(folder)  // A killed run may have left some.
 
-  has_list = report.unlisted is not none
   {
     write_drafts(folder, report)
-    found = if has_list { Unlisted.outdated } else { examine_unlisted(folder, inputs) }
-    put_in_place(folder, has_list, found)
-    found
+    plan = plan_for_unlisted(folder, report, inputs)
+    put_in_place(folder, plan)
+    plan
   } catch e {
     // The first failure is the one to report, and the next run removes any draft that stays.
     remove_drafts(folder) catch _ {}
@@ -199,12 +198,12 @@ fn draft_histories(folder: Path, output: Output, contents: Str) {
 
 // The old histories go first, listed or not, and the new ones come last. So if a run is cut short,
 // any histories in the folder still belong with the discards beside them.
-fn put_in_place(folder: Path, has_list: Bool, unlisted: Unlisted) {
+fn put_in_place(folder: Path, plan: UnlistedPlan) {
   claim never uses files except [io.exists, io.remove, io.rename]
   claim before io.remove(path, durable) {
     durable
       and if io.remove called {
-        path == path_of(folder, :unlisted) and unlisted is :outdated
+        path == path_of(folder, :unlisted) and plan is :write | :remove
       } else {
         path == path_of(folder, :histories)
       }
@@ -214,13 +213,13 @@ fn put_in_place(folder: Path, has_list: Bool, unlisted: Unlisted) {
     durable
       and io.rename never failed
       and io.remove(path_of(folder, :histories)) returned _
-      and (unlisted is not :outdated or io.remove(path_of(folder, :unlisted)) returned _)
+      and (plan is :ignore | :leave_and_warn or io.remove(path_of(folder, :unlisted)) returned _)
   }
 
   claim before io.rename(from, to, _) {
     if io.rename never called {
       from == draft_of(folder, :discards) and to == path_of(folder, :discards)
-    } else if has_list and io.rename.calls.size == 1 {
+    } else if plan is :write and io.rename.calls.size == 1 {
       from == draft_of(folder, :unlisted)
         and to == path_of(folder, :unlisted)
         and io.rename returned _
@@ -232,15 +231,15 @@ fn put_in_place(folder: Path, has_list: Bool, unlisted: Unlisted) {
   }
 
   claim if succeeds {
-    io.rename.calls.size == (if has_list { 3 } else { 2 }) and io.rename never failed
+    io.rename.calls.size == (if plan is :write { 3 } else { 2 }) and io.rename never failed
   }
 
   var fate = Fate.kept
   {
     remove_histories(path_of(folder, :histories), edit fate)
-    if unlisted is :outdated { remove_histories(path_of(folder, :unlisted), edit fate) }
+    if plan is :write | :remove { remove_histories(path_of(folder, :unlisted), edit fate) }
     io.rename(draft_of(folder, :discards), path_of(folder, :discards))
-    if has_list {
+    if plan is :write {
       io.rename(draft_of(folder, :unlisted), path_of(folder, :unlisted))
     }
 
