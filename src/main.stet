@@ -30,40 +30,29 @@ Options is cli.Cli {
   logs as "LOG", top_speed as "--top-speed M/S", range as "--range METERS", out as "--out FOLDER"
 }
 
-table Fault   | exit_code: u8 {
-  bad_input   | 1
-  cannot_read | 2
-  bad_usage   | 2
-  cannot_save | 3
-}
-
-data Failure { fault: Fault, message: Text }
+data BadInput { message: Text }
+data InputAtRisk { message: Text }
 
 claim never uses files except [io.read_text, io.is_same_file, results.save]
 claim never uses results.save except [run]
 
 // Passes a file's text to `parse`, and adds the file's name to any problem that it finds.
-fn read<T: Owned>(file: cli.File, parse: fn(Str) -> T fails Problem) -> T fails Failure {
-  text = io.read_text(file.path()) catch e {
-    fail Failure { fault: :cannot_read, message: e.unquoted() }
-  }
-
+fn read<T: Owned>(file: cli.File, parse: fn(Str) -> T fails Problem) -> T {
+  text = io.read_text(file.path())
   parse(text) catch problem {
     place = if problem.line is some(line) { "{file.text()}:{line}" } else { "{file.text()}" }
-    fail Failure { fault: :bad_input, message: "{place}: {problem.message}" }
+    fail BadInput { message: "{place}: {problem.message}" }
   }
 }
 
 fn protect_input(file: cli.File, out: cli.File, has_list: Bool) {
-  is_at_risk = results.would_replace(out.path(), file.path(), has_list) catch e {
-    fail Failure { fault: :cannot_read, message: e.unquoted() }
-  }
-
-  if is_at_risk {
+  if results.would_replace(out.path(), file.path(), has_list) {
     message = "{file.text()} is an input, and the results would replace it: choose another --out"
-    fail Failure { fault: :bad_usage, message }
+    fail InputAtRisk { message }
   }
 }
+
+fn warn(warning: Str) { Log.line(system.unquoted_line(warning)) }
 
 spec fn was_read(file: cli.File, contents: Text) -> Bool {
   any io.read_text(path, _) returned text { path == file.path() and text == contents }
@@ -103,14 +92,14 @@ fn run(options: Options) -> Text {
   }
 
   // Nothing is saved until each input has been found not to be one of the results.
-  claim before results.save(folder, finished, protected) {
+  claim before results.save(out, finished, protected) {
     report.write returned finished
       and protected
         == [options.stations, options.clocks]
           + options.logs
           + (if options.tags is some(file) { [file] } else { [] })
       and every file in protected {
-        results.would_replace(folder, file.path(), finished.unlisted is not none) returned false
+        results.would_replace(out.path(), file.path(), finished.unlisted is not none) returned false
       }
   }
 
@@ -129,7 +118,7 @@ fn run(options: Options) -> Text {
   read(options.clocks, text => surveyed.read_clocks(text))
 
   // These come before the logs are read, since a wrong check can be why a log is refused.
-  for warning in report.clock_warnings(surveyed) { Log.line(system.unquoted_line(warning)) }
+  for warning in report.clock_warnings(surveyed) { warn(warning) }
 
   list = if options.tags is some(file) { read(file, text => tags.read_list(text)) } else { none }
 
@@ -144,29 +133,23 @@ fn run(options: Options) -> Text {
 
   limits = Limits { top_speed: options.top_speed.units, visit_gap: options.visit_gap.ms() }
   finished = report.write(heard, limits, list)
-  plan = results.save(options.out.path(), finished, inputs) catch e {
-    reason = match e {
-      io.Error(cause) => cause.unquoted()
-      results.NotInPlace(late) => "{late.cause.unquoted()}{late.fate.remark}"
-    }
-
-    fail Failure { fault: :cannot_save, message: "the results weren't saved: {reason}" }
-  }
-
-  if plan is :leave_and_warn {
-    warning =
-      "warning: {options.out.text()}/{results.Output.unlisted.file_name} was left as it is, "
-        + "since it doesn't look like a file of histories"
-    Log.line(system.unquoted_line(warning))
-  }
-
+  if results.save(options.out, finished, inputs) is some(warning) { warn(warning) }
   finished.summary
+}
+
+fn stop(exit_code: u8, message: Str) -> u8 {
+  io.report(exit_code, "fish-passage: {system.unquoted_line(message)}")
 }
 
 fn main() -> u8 {
   options = cli.read<Options>("fish-passage", reject_repeats: true) catch e { return cli.report(e) }
   summary = run(options) catch e {
-    return io.report(e.fault.exit_code, "fish-passage: {system.unquoted_line(e.message)}")
+    return match e {
+      BadInput(mistake) => stop(1, mistake.message)
+      InputAtRisk(clash) => stop(2, clash.message)
+      io.Error(unreadable) => stop(2, unreadable.unquoted())
+      results.NotSaved(failure) => stop(3, failure.message)
+    }
   }
 
   Console.print(summary.trim_end())

@@ -1,13 +1,13 @@
-// Saves a report in the output folder.
+// Saves a report in the output folder, and words what the user has to be told about that.
 import cli
 import file_details
 import io
 import ./report { Report, history_headings }
 
-pub table Output | file_name: Str {
-  histories      | "histories.csv"
-  unlisted       | "unlisted.csv"
-  discards       | "discards.csv"
+table Output | file_name: Str {
+  histories  | "histories.csv"
+  unlisted   | "unlisted.csv"
+  discards   | "discards.csv"
 }
 
 fn path_of(folder: Path, output: Output) -> Path { "{folder}/{output.file_name}" }
@@ -45,7 +45,7 @@ fn is_among(path: Path, inputs: [cli.File]) -> Bool {
 }
 
 // What a run does about unlisted.csv.
-pub type UnlistedPlan =
+type UnlistedPlan =
   | write           // There's a list, so it's one of the results, whatever has that name now.
   | remove          // It holds old histories, which wouldn't belong with the new results.
   | ignore          // There's nothing by that name, or it's one of the inputs.
@@ -82,17 +82,17 @@ fn plan_for_unlisted(folder: Path, report: Report, inputs: [cli.File]) -> Unlist
 }
 
 // What has become of the old histories, listed or not, and how a failure's message ends to say so.
-pub table Fate | remark: Str {
-  kept         | ""
-  gone         | ", and the old histories are gone"
-  unknown      | ", and the old histories may be gone"
+table Fate | remark: Str {
+  kept     | ""
+  gone     | ", and the old histories are gone"
+  unknown  | ", and the old histories may be gone"
 }
 
-// Every result was written, but they couldn't all be put in place.
-pub data NotInPlace { cause: io.Error, fate: Fate }
+pub data NotSaved { message: Text }
 
-// Nothing old is touched until every new result is on the disk, as a draft.
-pub fn save(folder: Path, report: Report, inputs: [cli.File]) -> UnlistedPlan {
+// Nothing old is touched until every new result is on the disk, as a draft. Returns a warning if it
+// leaves an unlisted.csv that could be taken for a result.
+pub fn save(out: cli.File, report: Report, inputs: [cli.File]) -> Text? fails NotSaved {
   claim never uses files except [
     files.read,
     io.make_folders,
@@ -102,12 +102,12 @@ pub fn save(folder: Path, report: Report, inputs: [cli.File]) -> UnlistedPlan {
     put_in_place,
   ]
 
-  claim before remove_drafts(from) { from == folder and io.lock returned _ }
-  claim before write_drafts(to, _) { to == folder and io.lock returned _ }
-  claim before put_in_place(to, plan) {
-    unlisted = path_of(folder, :unlisted)
-    to == folder
-      and write_drafts(folder, report) returned _
+  claim before remove_drafts(from) { from == out.path() and io.lock returned _ }
+  claim before write_drafts(to, _) { to == out.path() and io.lock returned _ }
+  claim before put_in_place(to, plan, _) {
+    unlisted = path_of(to, :unlisted)
+    to == out.path()
+      and write_drafts(to, report) returned _
       and (plan is :write) == (report.unlisted is not none)
       and (plan is :write or (plan is :remove) == had_headings(unlisted))
       and (plan is not :remove
@@ -116,6 +116,23 @@ pub fn save(folder: Path, report: Report, inputs: [cli.File]) -> UnlistedPlan {
 
   claim if succeeds { put_in_place returned _ }
 
+  var fate = Fate.kept
+  plan = replace_results(out.path(), report, inputs, edit fate) catch cause {
+    fail NotSaved { message: "the results weren't saved: {cause.unquoted()}{fate.remark}" }
+  }
+
+  if plan is not :leave_and_warn { return none }
+  "warning: {out.text()}/{Output.unlisted.file_name} was left as it is, "
+    + "since it doesn't look like a file of histories"
+}
+
+// Returns what it did about unlisted.csv.
+fn replace_results(
+  folder: Path,
+  report: Report,
+  inputs: [cli.File],
+  edit fate: Fate,
+) -> UnlistedPlan {
   io.make_folders(folder)
   _lock = io.lock("{folder}/")
   remove_drafts(folder)  // A killed run may have left some.
@@ -123,7 +140,7 @@ pub fn save(folder: Path, report: Report, inputs: [cli.File]) -> UnlistedPlan {
   {
     write_drafts(folder, report)
     plan = plan_for_unlisted(folder, report, inputs)
-    put_in_place(folder, plan)
+    put_in_place(folder, plan, edit fate)
     plan
   } catch e {
     // The first failure is the one to report, and the next run removes any draft that stays.
@@ -198,7 +215,7 @@ fn draft_histories(folder: Path, output: Output, contents: Str) {
 
 // The old histories go first, listed or not, and the new ones come last. So if a run is cut short,
 // any histories in the folder still belong with the discards beside them.
-fn put_in_place(folder: Path, plan: UnlistedPlan) {
+fn put_in_place(folder: Path, plan: UnlistedPlan, edit fate: Fate) {
   claim never uses files except [io.exists, io.remove, io.rename]
   claim before io.remove(path, durable) {
     durable
@@ -234,19 +251,14 @@ fn put_in_place(folder: Path, plan: UnlistedPlan) {
     io.rename.calls.size == (if plan is :write { 3 } else { 2 }) and io.rename never failed
   }
 
-  var fate = Fate.kept
-  {
-    remove_histories(path_of(folder, :histories), edit fate)
-    if plan is :write | :remove { remove_histories(path_of(folder, :unlisted), edit fate) }
-    io.rename(draft_of(folder, :discards), path_of(folder, :discards))
-    if plan is :write {
-      io.rename(draft_of(folder, :unlisted), path_of(folder, :unlisted))
-    }
-
-    io.rename(draft_of(folder, :histories), path_of(folder, :histories))
-  } catch cause {
-    fail NotInPlace { cause, fate }
+  remove_histories(path_of(folder, :histories), edit fate)
+  if plan is :write | :remove { remove_histories(path_of(folder, :unlisted), edit fate) }
+  io.rename(draft_of(folder, :discards), path_of(folder, :discards))
+  if plan is :write {
+    io.rename(draft_of(folder, :unlisted), path_of(folder, :unlisted))
   }
+
+  io.rename(draft_of(folder, :histories), path_of(folder, :histories))
 }
 
 fn remove_histories(path: Path, edit fate: Fate) {
