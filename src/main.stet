@@ -5,7 +5,7 @@ import system
 import ./detections { Limits, Range }
 import ./report
 import ./results
-import ./river
+import ./river { River }
 import ./rows { Problem }
 import ./season { Season }
 import ./tags
@@ -30,29 +30,21 @@ Options is cli.Cli {
   logs as "LOG", top_speed as "--top-speed M/S", range as "--range METERS", out as "--out FOLDER"
 }
 
+fn Options.inputs(self) -> List<cli.File> {
+  var inputs = [@stations, @clocks] + @logs
+  if @tags is some(file) { inputs.push(file) }
+  inputs
+}
+
+fn Options.limits(self) -> Limits {
+  Limits { top_speed: @top_speed.units, visit_gap: @visit_gap.ms() }
+}
+
 data BadInput { message: Text }
 data InputAtRisk { message: Text }
 
 claim never uses files except [io.read_text, io.is_same_file, results.save]
 claim never uses results.save except [run]
-
-// Passes a file's text to `parse`, and adds the file's name to any problem that it finds.
-fn read<T: Owned>(file: cli.File, parse: fn(Str) -> T fails Problem) -> T {
-  text = io.read_text(file.path())
-  parse(text) catch problem {
-    place = if problem.line is some(line) { "{file.text()}:{line}" } else { "{file.text()}" }
-    fail BadInput { message: "{place}: {problem.message}" }
-  }
-}
-
-fn protect_input(file: cli.File, out: cli.File, has_list: Bool) {
-  if results.would_replace(out.path(), file.path(), has_list) {
-    message = "{file.text()} is an input, and the results would replace it: choose another --out"
-    fail InputAtRisk { message }
-  }
-}
-
-fn warn(warning: Str) { Log.line(system.unquoted_line(warning)) }
 
 spec fn was_read(file: cli.File, contents: Text) -> Bool {
   any io.read_text(path, _) returned text { path == file.path() and text == contents }
@@ -103,16 +95,8 @@ fn run(options: Options) -> Text {
       }
   }
 
-  has_list = options.tags is not none
-  var inputs = [options.stations, options.clocks] + options.logs
-  if options.tags is some(file) { inputs.push(file) }
-  for at, file in inputs {
-    invariant every i in 0..at {
-      results.would_replace(options.out.path(), inputs[i].path(), has_list) returned false
-    }
-
-    protect_input(file, options.out, has_list)
-  }
+  inputs = options.inputs()
+  protect(inputs, options.out, has_list: options.tags is not none)
 
   var surveyed = read(options.stations, text => river.read_stations(text, options.range))
   read(options.clocks, text => surveyed.read_clocks(text))
@@ -121,21 +105,50 @@ fn run(options: Options) -> Text {
   for warning in report.clock_warnings(surveyed) { warn(warning) }
 
   list = if options.tags is some(file) { read(file, text => tags.read_list(text)) } else { none }
+  heard = read_logs(surveyed, options.logs)
 
+  finished = report.write(heard, options.limits(), list)
+  if results.save(options.out, finished, inputs) is some(warning) { warn(warning) }
+  finished.summary
+}
+
+// Fails if the results would replace any of the inputs.
+fn protect(inputs: [cli.File], out: cli.File, has_list: Bool) {
+  for at, file in inputs {
+    invariant every i in 0..at {
+      results.would_replace(out.path(), inputs[i].path(), has_list) returned false
+    }
+
+    if results.would_replace(out.path(), file.path(), has_list) {
+      message = "{file.text()} is an input, and the results would replace it: choose another --out"
+      fail InputAtRisk { message }
+    }
+  }
+}
+
+fn read_logs(take surveyed: River, logs: [cli.File]) -> Season {
   spec checked = surveyed
   var heard = Season(surveyed)
-  for at, log in options.logs {
+  for at, log in logs {
     invariant heard.is_whole and identical(heard.river, checked) and heard.logs.size == at
-    invariant every i in 0..at { was_read(options.logs[i], heard.logs[i]) }
+    invariant every i in 0..at { was_read(logs[i], heard.logs[i]) }
 
     read(log, text => heard.read_log(text))
   }
 
-  limits = Limits { top_speed: options.top_speed.units, visit_gap: options.visit_gap.ms() }
-  finished = report.write(heard, limits, list)
-  if results.save(options.out, finished, inputs) is some(warning) { warn(warning) }
-  finished.summary
+  heard
 }
+
+// Passes a file's text to `parse`, and adds the file's name to any problem that it finds.
+fn read<T: Owned>(file: cli.File, parse: fn(Str) -> T fails Problem) -> T {
+  text = io.read_text(file.path())
+  parse(text) catch problem {
+    place = if problem.line is some(line) { "{file.text()}:{line}" } else { "{file.text()}" }
+    fail BadInput { message: "{place}: {problem.message}" }
+  }
+}
+
+fn warn(warning: Str) { Log.line(system.unquoted_line(warning)) }
 
 fn stop(exit_code: u8, message: Str) -> u8 {
   io.report(exit_code, "fish-passage: {system.unquoted_line(message)}")
