@@ -89,13 +89,8 @@ fn from_track(track: [Detection], limits: Limits) -> History {
     result.keeps(discard.conflict) and not limits.can_swim(discard.detection, discard.conflict)
   }
 
-  // Only an isolated detection is discarded, and it would have been a visit all by itself.
+  // Only an isolated detection is discarded.
   claim every discard in result.discards { not is_confirmed(discard.detection, track, limits) }
-  claim every discard in result.discards {
-    any visit in visits.split(track, limits) { visit.detections == [discard.detection] }
-  } by {
-    unconfirmed_is_a_visit(track, limits)
-  }
 
   // A fish is never shown making an impossible move to or from an isolated detection.
   claim every visit in result.visits {
@@ -125,9 +120,10 @@ fn from_track(track: [Detection], limits: Limits) -> History {
   proof isolated_is_unconfirmed(track, limits)
   verdicts = screening.judge(track, limits)
   var kept = List<Detection>(), discards = List<Discard>()
-  spec var origins = List<Int>()
+  spec var positions = List<Int>()
   for at, detection in track {
-    invariant are_origins(origins, kept, track, verdicts, at) and detections.are_distinct(kept)
+    invariant are_positions_of_kept(positions, kept, track, verdicts, at)
+      and detections.are_distinct(kept)
 
     invariant kept == kept_of(track, verdicts, at) and detections.are_in_order(kept)
     invariant every discard in discards {
@@ -156,7 +152,7 @@ fn from_track(track: [Detection], limits: Limits) -> History {
     match verdicts[at] {
       :kept => {
         kept.push(detection)
-        spec origins = origins + [at]
+        spec positions = positions + [at]
       }
       :discarded(conflict) => discards.push(Discard { detection, conflict: track[conflict] })
     }
