@@ -11,11 +11,14 @@ pub spec fn count_against(named: [Detection], discards: [Discard]) -> Int {
   discards.count(discard => named.has(discard.conflict))
 }
 
-pub spec fn are_marked(visits: [Visit], discards: [Discard], disputed: [Bool]) -> Bool {
-  disputed.size == visits.size and every i, visit in visits {
-    against = count_against(visit.detections, discards)
-    disputed[i] == (against >= 2 and against >= visit.detections.size)
-  }
+pub spec fn is_disputed(visit: Visit, discards: [Discard]) -> Bool {
+  against = count_against(visit.detections, discards)
+  against >= 2 and against >= visit.detections.size
+}
+
+spec fn are_marked(visits: [Visit], discards: [Discard], disputed: [Bool]) -> Bool {
+  disputed.size == visits.size
+    and every i, visit in visits { disputed[i] == is_disputed(visit, discards) }
 }
 
 // Returns whether each of a fish's visits is disputed.

@@ -1,12 +1,12 @@
 // Finds the visits that began and ended during another, when the fish may only have been overheard.
 import ./visits { Visit }
 
-pub spec fn are_marked(visits: [Visit], enclosed: [Bool]) -> Bool {
+spec fn are_marked(visits: [Visit], enclosed: [Bool]) -> Bool {
   enclosed.size == visits.size
     and every i, visit in visits { enclosed[i] == is_enclosed(visit, visits) }
 }
 
-spec fn is_enclosed(visit: Visit, visits: [Visit]) -> Bool {
+pub spec fn is_enclosed(visit: Visit, visits: [Visit]) -> Bool {
   any other in visits {
     other.arrival().time < visit.arrival().time and other.departure().time > visit.departure().time
   }

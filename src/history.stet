@@ -1,8 +1,7 @@
 // Builds one fish's history from all that was heard of it.
 import ./detections { Detection, Limits }
-import ./disputes
-import ./enclosure
 import ./isolation { is_isolated }
+import ./notes
 import ./screening { Verdict }
 import ./survival
 import ./visits { Visit }
@@ -12,12 +11,7 @@ part proofs/history
 // The fish couldn't have swum between `detection` and `conflict`, which was kept.
 pub data Discard { detection: Detection, conflict: Detection }
 
-pub data History {
-  visits: List<Visit>,
-  disputed: List<Bool>,  // For each visit.
-  enclosed: List<Bool>,  // For each visit.
-  discards: List<Discard>,
-}
+pub data History { visits: List<Visit>, discards: List<Discard> }
 
 pub spec fn History.keeps(self, detection: Detection) -> Bool {
   any visit in @visits { visit.detections.has(detection) }
@@ -55,8 +49,7 @@ pub fn build(heard: [Detection], limits: Limits) -> History {
   // A detection is never discarded if its station heard the fish again within the gap.
   claim every discard in result.discards { not is_confirmed(discard.detection, heard, limits) }
 
-  claim disputes.are_marked(result.visits, result.discards, result.disputed)
-  claim enclosure.are_marked(result.visits, result.enclosed)
+  claim notes.are_marked(result.visits, result.discards, limits)
 
   from_track(detections.merge(copy heard), limits)
 }
@@ -64,8 +57,7 @@ pub fn build(heard: [Detection], limits: Limits) -> History {
 fn from_track(track: [Detection], limits: Limits) -> History {
   proved require detections.are_in_order(track), detections.are_distinct(track)
   claim every detection: Detection { result.count_of(detection) == track.count_of(detection) }
-  claim disputes.are_marked(result.visits, result.discards, result.disputed)
-  claim enclosure.are_marked(result.visits, result.enclosed)
+  claim notes.are_marked(result.visits, result.discards, limits)
 
   // The visits hold just the detections that were judged fit to keep, in their order.
   claim visits.are_visits_of(
@@ -162,11 +154,12 @@ fn from_track(track: [Detection], limits: Limits) -> History {
 
   prove kept == kept_of(track, verdicts, track.size)
 
-  stays = visits.split(kept, limits)
+  var stays = visits.split(kept, limits)
   proof visits.visits_are_distinct(kept, stays, limits)
-  disputed = disputes.find(stays, discards)
-  enclosed = enclosure.find(stays)
-  History { visits: stays, disputed, enclosed, discards }
+  spec unmarked = stays
+  notes.mark(edit stays, discards, limits)
+  proof notes_move_no_detection(kept, stays, unmarked, limits)
+  History { visits: stays, discards }
 }
 
 spec fn kept_of(track: [Detection], verdicts: [Verdict], size: Int) -> [Detection] {
@@ -189,7 +182,7 @@ pub proof fn reading_order_is_ignored(a: [Detection], b: [Detection], limits: Li
 pub proof fn real_fish_is_believed(heard: [Detection], points: [Int], limits: Limits) {
   claim if build(heard, limits) returns history
       and detections.is_swum(detections.merge(heard), points, limits) {
-    history.discards.is_empty() and every visit in history.visits { not visit.is_too_fast(limits) }
+    history.discards.is_empty() and every visit in history.visits { not visit.notes.is_too_fast }
   }
 
   track = detections.merge(heard)

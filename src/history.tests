@@ -14,9 +14,9 @@ test "a false detection that's in two downloads doesn't confirm itself" {
 test "detections at the same instant are judged the same in either order" {
   forward = track_of([(0, 0), (50, 0), (70, 0)])
   (a, b) = (build(forward, limits), build(forward.reversed(), limits))
-  expect a.visits.map(it => (it.detections, it.origin))
-    == b.visits.map(it => (it.detections, it.origin))
-  expect a.disputed == b.disputed and a.enclosed == b.enclosed and a.discards == b.discards
+  expect a.visits.map(it => (it.detections, it.origin, it.notes))
+    == b.visits.map(it => (it.detections, it.origin, it.notes))
+  expect a.discards == b.discards
 }
 
 // A detection at one of these places, some seconds after the last.

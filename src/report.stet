@@ -3,6 +3,7 @@ import csv
 import ./clock { Check }
 import ./detections { Detection, Limits, distance, interval, overlap }
 import ./history { Discard, History }
+import ./notes { Notes }
 import ./river { River }
 import ./season { Fish, Season }
 import ./tags { TagList }
@@ -26,14 +27,6 @@ data Totals {
   estimated: Int = 0,
 }
 
-// What a reader should know before trusting a row.
-data Notes {
-  is_too_fast: Bool = false,
-  is_disputed: Bool = false,
-  is_enclosed: Bool = false,
-  is_estimate: Bool,
-}
-
 const history_columns: List<Text> = [
   "tag", "visit", "station", "km", "arrived", "departed", "detections", "speed_m_s", "notes",
 ]
@@ -48,7 +41,7 @@ pub fn write(take season: Season, limits: Limits, list: TagList? = none) -> Repo
 
   (river, rows_read) = (season.river, season.rows_read())
   all_fish = season.into_fish(limits)
-  (own, others) = tabulate_histories(river, all_fish, limits, list)
+  (own, others) = tabulate_histories(river, all_fish, list)
   has_ranges = river.stations.any(station => station.range > 0)
   var summary = own.totals.summary(others.totals, rows_read, has_ranges)
   if list is some(listed) {
@@ -83,19 +76,18 @@ pub proof fn list_only_divides_histories(heard: Season, limits: Limits, list: Ta
   claim if write(heard, limits) returns whole
       and write(heard, limits, list) returns divided
       and heard.into_fish(limits) returns all_fish {
-    whole.histories.bytes == file_of(heard.river, all_fish, limits)
+    whole.histories.bytes == file_of(heard.river, all_fish)
       and divided.histories.bytes
-        == file_of(heard.river, all_fish.filter(fish => list.has(fish.tag)), limits)
+        == file_of(heard.river, all_fish.filter(fish => list.has(fish.tag)))
       and divided.unlisted is some(unlisted)
-      and unlisted.bytes
-        == file_of(heard.river, all_fish.filter(fish => not list.has(fish.tag)), limits)
+      and unlisted.bytes == file_of(heard.river, all_fish.filter(fish => not list.has(fish.tag)))
       and divided.discards == whole.discards
   }
 }
 
 // The headings, and then the rows of each of these fish in turn.
-pub spec fn file_of(river: River, its_fish: [Fish], limits: Limits) -> [u8] {
-  history_headings().bytes + its_fish.flat_map(fish => history_rows(river, fish, limits).bytes)
+pub spec fn file_of(river: River, its_fish: [Fish]) -> [u8] {
+  history_headings().bytes + its_fish.flat_map(fish => history_rows(river, fish).bytes)
 }
 
 // Returns a line for each suspect pair of clock checks, by receiver name and then by time.
@@ -120,21 +112,16 @@ fn clock_warning(receiver: Str, from: Check, to: Check) -> Text {
 }
 
 // Returns the histories of the study's own fish, and then those of the others.
-fn tabulate_histories(
-  river: River,
-  all_fish: [Fish],
-  limits: Limits,
-  list: TagList?,
-) -> (Sheet, Sheet) {
-  claim are_divided(result.0, result.1, river, all_fish, limits, list)
+fn tabulate_histories(river: River, all_fish: [Fish], list: TagList?) -> (Sheet, Sheet) {
+  claim are_divided(result.0, result.1, river, all_fish, list)
 
   var own = Sheet { text: history_headings() }, others = Sheet { text: history_headings() }
   for at, fish in all_fish {
-    invariant are_divided(own, others, river, all_fish[..at], limits, list)
+    invariant are_divided(own, others, river, all_fish[..at], list)
 
     edit sheet = if list is some(listed) and not listed.has(fish.tag) { others } else { own }
-    sheet.text.add(history_rows(river, fish, limits))
-    sheet.totals.add_fish(fish.history, limits)
+    sheet.text.add(history_rows(river, fish))
+    sheet.totals.add_fish(fish.history)
   }
 
   (own, others)
@@ -145,13 +132,11 @@ spec fn are_divided(
   others: Sheet,
   river: River,
   all_fish: [Fish],
-  limits: Limits,
   list: TagList?,
 ) -> Bool {
-  listed = list else return own.text.bytes == file_of(river, all_fish, limits)
-  own.text.bytes == file_of(river, all_fish.filter(fish => listed.has(fish.tag)), limits)
-    and others.text.bytes
-      == file_of(river, all_fish.filter(fish => not listed.has(fish.tag)), limits)
+  listed = list else return own.text.bytes == file_of(river, all_fish)
+  own.text.bytes == file_of(river, all_fish.filter(fish => listed.has(fish.tag)))
+    and others.text.bytes == file_of(river, all_fish.filter(fish => not listed.has(fish.tag)))
 }
 
 pub fn history_headings() -> Text {
@@ -160,10 +145,10 @@ pub fn history_headings() -> Text {
   writer.take_text()
 }
 
-fn history_rows(river: River, fish: Fish, limits: Limits) -> Text {
+fn history_rows(river: River, fish: Fish) -> Text {
   var writer = new_writer()
   for at, visit in fish.history.visits {
-    writer.write_row(visit_row(river, fish.tag, at + 1, visit, notes_on(fish.history, at, limits)))
+    writer.write_row(visit_row(river, fish.tag, at + 1, visit))
   }
 
   writer.take_text()
@@ -181,25 +166,10 @@ fn tabulate_discards(river: River, all_fish: [Fish], limits: Limits) -> Text {
   writer.take_text()
 }
 
-fn notes_on(its_history: History, at: Int, limits: Limits) -> Notes {
-  Notes {
-    is_too_fast: its_history.visits[at].is_too_fast(limits),
-    is_disputed: its_history.disputed[at],
-    is_enclosed: its_history.enclosed[at],
-    is_estimate: depends_on_estimate(its_history.visits[at]),
-  }
-}
-
-// A visit's speed, and whether that's too fast, depend on when the fish was last heard before it.
-fn depends_on_estimate(visit: Visit) -> Bool {
-  visit.detections.any(detection => detection.is_estimate)
-    or (visit.origin is some(from) and from.is_estimate)
-}
-
 // These files get opened in spreadsheets, so a garbled tag mustn't run there as a formula.
 fn new_writer() -> csv.Writer { csv.Writer.for_people(',', line_ending: :lf) }
 
-fn visit_row(river: River, tag: Str, number: Int, visit: Visit, notes: Notes) -> List<Text> {
+fn visit_row(river: River, tag: Str, number: Int, visit: Visit) -> List<Text> {
   arrival = visit.arrival()
   speed = if visit.origin is some(from) and not overlap(from, arrival) {
     speed_between(from, arrival)
@@ -216,7 +186,7 @@ fn visit_row(river: River, tag: Str, number: Int, visit: Visit, notes: Notes) ->
     times.format(visit.departure().time),
     "{visit.detections.size}",
     if speed is some(known) { thousandths(known) } else { "" },
-    notes.text(),
+    notes_cell(visit.notes),
   ]
 }
 
@@ -230,7 +200,7 @@ fn discard_row(river: River, tag: Str, discard: Discard, limits: Limits) -> List
     river.receivers[detection.receiver].name,
     times.format(detection.shown),
     reason(river, discard, limits),
-    Notes { is_estimate: detection.is_estimate or discard.conflict.is_estimate }.text(),
+    notes_cell(Notes { is_estimate: detection.is_estimate or discard.conflict.is_estimate }),
   ]
 }
 
@@ -262,28 +232,28 @@ type Thousandths = Decimal(3)
 
 fn thousandths(count: Int) -> Text { Thousandths.units(count).text().without_trailing_zeros() }
 
-fn Notes.text(self) -> Text {
+fn notes_cell(notes: Notes) -> Text {
   var words = List<Text>()
-  if @is_too_fast { words.push("too_fast") }
-  if @is_disputed { words.push("disputed") }
-  if @is_enclosed { words.push("enclosed") }
-  if @is_estimate { words.push("outside_clock_checks") }
+  if notes.is_too_fast { words.push("too_fast") }
+  if notes.is_disputed { words.push("disputed") }
+  if notes.is_enclosed { words.push("enclosed") }
+  if notes.is_estimate { words.push("outside_clock_checks") }
   words.join(" ")
 }
 
-fn Totals.add_fish(edit self, its_history: History, limits: Limits) {
+fn Totals.add_fish(edit self, its_history: History) {
   @fish += 1
   @discarded += its_history.discards.size
-  for at, visit in its_history.visits { @add_visit(visit, notes_on(its_history, at, limits)) }
+  for visit in its_history.visits { @add_visit(visit) }
 }
 
-fn Totals.add_visit(edit self, visit: Visit, notes: Notes) {
+fn Totals.add_visit(edit self, visit: Visit) {
   @visits += 1
   @kept += visit.detections.size
-  if notes.is_too_fast { @too_fast += 1 }
-  if notes.is_disputed { @disputed += 1 }
-  if notes.is_enclosed { @enclosed += 1 }
-  if notes.is_estimate { @estimated += 1 }
+  if visit.notes.is_too_fast { @too_fast += 1 }
+  if visit.notes.is_disputed { @disputed += 1 }
+  if visit.notes.is_enclosed { @enclosed += 1 }
+  if visit.notes.is_estimate { @estimated += 1 }
 }
 
 // Only the line about detections counts the other tags too.

@@ -1,20 +1,18 @@
 // Groups a fish's detections into visits to stations.
 import ./detections { Detection, Limits, interval, overlap }
+import ./notes { Notes }
 
 part proofs/visits
 
 pub data Visit {
   detections: List<Detection>,
   origin: Detection? = none,  // The fish's last detection before these, whichever visit it's in.
+  notes: Notes = Notes {},  // These are blank until `notes.mark` has seen the whole history.
   positions: ProofOnly<List<Int>> = proof_only([]),  // Where the detections are in the track.
 } where detections.size > 0
 
 pub fn Visit.arrival(self) -> Detection { @detections[0] }
 pub fn Visit.departure(self) -> Detection { @detections[@detections.size - 1] }
-
-pub fn Visit.is_too_fast(self, limits: Limits) -> Bool {
-  @origin is some(from) and not limits.can_swim(from, @arrival())
-}
 
 // Whether `to` comes next after `from` in one visit. A visit ends after a silence at its own
 // station that's longer than the gap, or when the fish is heard at a station that doesn't overlap

@@ -30,6 +30,19 @@ proof fn isolated_is_unconfirmed(track: [Detection], limits: Limits) {
   }
 }
 
+proof fn notes_move_no_detection(
+  kept: [Detection],
+  marked: [Visit],
+  unmarked: [Visit],
+  limits: Limits,
+) {
+  require visits.are_visits_of(kept, unmarked, limits), notes.are_same_visits(marked, unmarked)
+  claim visits.are_visits_of(kept, marked, limits)
+  claim every detection in kept {
+    any visit in marked { visit.detections.has(detection) }
+  }
+}
+
 proof fn all_are_kept(track: [Detection], verdicts: [Verdict], size: Int) {
   require 0 <= size <= track.size == verdicts.size, every verdict in verdicts { verdict is :kept }
   claim kept_of(track, verdicts, size) == track[..size]
