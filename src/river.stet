@@ -19,7 +19,22 @@ pub type River {
 
   claim every name, i in @receivers_by_name { i < @receivers.size and @receivers[i].name == name }
 
-// Whether this row of the stations file names the receiver, and gives its station, place and range.
+// Whether this row of the stations file names the receiver, and gives this station's name, place
+// and range.
+spec fn is_mooring_in(
+  text: Str,
+  at: Int,
+  default_range: Range,
+  receiver: Text,
+  station: Station,
+) -> Bool {
+  receiver == cell(text, at, "receiver")
+    and station.name == cell(text, at, "station")
+    and place_in(text, at) == station.place
+    and range_in(text, at, default_range) == station.range
+}
+
+// The same, of one of the river's receivers and its own station.
 pub spec fn River.is_moored_by(
   self,
   receiver: Receiver,
@@ -28,10 +43,7 @@ pub spec fn River.is_moored_by(
   default_range: Range,
 ) -> Bool {
   station = @stations.get(receiver.station) else return false
-  receiver.name == cell(text, at, "receiver")
-    and station.name == cell(text, at, "station")
-    and place_in(text, at) == station.place
-    and range_in(text, at, default_range) == station.range
+  is_mooring_in(text, at, default_range, receiver.name, station)
 }
 
 pub spec fn place_in(text: Str, at: Int) -> Meters? {
@@ -62,29 +74,31 @@ pub fn read_stations(text: Str, default_range: Range = 0) -> River {
     every receiver in result.receivers { receiver.clock is none }
   }
 
-  var places = Map<Text, Meters>(), ranges = Map<Text, Range>(), moorings = Map<Text, Text>()
+  // `moorings` has the name of each receiver's station.
+  var stations = Map<Text, Station>(), moorings = Map<Text, Text>()
   var row = Cursor(text, ["station", "km", "receiver", "range_m"], optional: ["range_m"])
   while row.next() {
     invariant row.source == text and row.columns == ["station", "km", "receiver", "range_m"]
     invariant rows.are_one_line(text, row.done)
+    invariant are_by_name(stations, moorings)
     invariant every at in 0..row.done {
-      any receiver, station in moorings {
-        is_row(text, at, default_range, receiver, station, places, ranges)
+      any receiver, name in moorings {
+        is_mooring_in(text, at, default_range, receiver, stations[name])
       }
     }
 
-    invariant every receiver, station in moorings {
+    invariant every receiver, name in moorings {
       any at in 0..row.done {
-        is_row(text, at, default_range, receiver, station, places, ranges)
+        is_mooring_in(text, at, default_range, receiver, stations[name])
       }
     }
 
-    (station, km, receiver) = (row.text(0), row.text(1), row.text(2))
+    (name, km, receiver) = (row.text(0), row.text(1), row.text(2))
     place = parse_kilometers(km)
       else fail row.problem("km should be a number from -1000000 to 1000000, but is \"{km}\"")
 
-    if places.get_or_insert(station, place) != place {
-      fail row.problem("station {station} already has a different km")
+    if stations.get(name) is some(known) and known.place != place {
+      fail row.problem("station {name} already has a different km")
     }
 
     range_m = row.text_or_blank(3)
@@ -92,27 +106,28 @@ pub fn read_stations(text: Str, default_range: Range = 0) -> River {
       "range_m should be a whole number from 0 to 100000, but is \"{range_m}\""
     )
 
-    if ranges.get_or_insert(station, range) != range {
-      fail row.problem("station {station} already has a different range")
+    if stations.get_or_insert_by(name, () => Station { name, place, range }).range != range {
+      fail row.problem("station {name} already has a different range")
     }
 
-    if moorings.get_or_insert(receiver, station) != station {
+    if moorings.get_or_insert(receiver, name) != name {
       fail row.problem("receiver {receiver} is already at a different station")
     }
   }
 
-  prove every _, station in moorings { places.has(station) and ranges.has(station) }
-  numbered(places, ranges, moorings)
+  numbered(stations, moorings)
+}
+
+// Whether each station is filed under its own name, and each mooring names one of them.
+spec fn are_by_name(stations: Map<Text, Station>, moorings: Map<Text, Text>) -> Bool {
+  (every name, station in stations { station.name == name })
+    and every _, name in moorings { stations.has(name) }
 }
 
 // Stations and receivers are numbered in order of name. The numbers break ties between detections,
 // which mustn't depend on the order of the rows.
-fn numbered(
-  places: Map<Text, Meters>,
-  ranges: Map<Text, Range>,
-  moorings: Map<Text, Text>,
-) -> River {
-  proved require every _, station in moorings { places.has(station) and ranges.has(station) }
+fn numbered(by_name: Map<Text, Station>, moorings: Map<Text, Text>) -> River {
+  proved require are_by_name(by_name, moorings)
   claim every name, _ in moorings {
     any receiver in result.receivers { receiver.name == name }
   }
@@ -120,13 +135,12 @@ fn numbered(
   claim every receiver in result.receivers {
     station = result.stations[receiver.station]
     moorings.get(receiver.name) == station.name
-      and places.get(station.name) == station.place
-      and ranges.get(station.name) == station.range
+      and by_name.get(station.name) == station
       and receiver.clock is none
   }
 
-  names = places.keys().sorted()
-  stations = names.map(name => Station { name, place: places[name], range: ranges[name] })
+  names = by_name.keys().sorted()
+  stations = names.map(name => by_name[name])
   var receivers = List<Receiver>(), receivers_by_name = Map<Text, Size>()
   receiver_names = moorings.keys().sorted()
   for at, name in receiver_names {
@@ -142,8 +156,8 @@ fn numbered(
 
     station = names.partition_point(other => other < moorings[name])
     prove moorings.has(name)
-    prove places.has(moorings[name])
-    prove places.keys().has(moorings[name])
+    prove by_name.has(moorings[name])
+    prove by_name.keys().has(moorings[name])
     prove names.has(moorings[name])
     prove station < names.size and names[station] == moorings[name]
     receivers_by_name[name] = receivers.size
@@ -154,24 +168,7 @@ fn numbered(
   River { stations, receivers, receivers_by_name }
 }
 
-spec fn is_row(
-  text: Str,
-  at: Int,
-  default_range: Range,
-  receiver: Text,
-  station: Text,
-  places: Map<Text, Meters>,
-  ranges: Map<Text, Range>,
-) -> Bool {
-  receiver == cell(text, at, "receiver")
-    and station == cell(text, at, "station")
-    and places.has(station)
-    and place_in(text, at) == places.get(station)
-    and ranges.has(station)
-    and range_in(text, at, default_range) == ranges.get(station)
-}
-
-// Rounds to the nearest meter, since distances from a map often have many decimal places.
+// Rounds to the nearest meter, since distances from a map often have many decimal by_name.
 fn parse_kilometers(text: Str) -> Meters? {
   km = try text.to_float()
   Meters.of(try (km * 1000.0).round().to_int())
