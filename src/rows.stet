@@ -20,6 +20,7 @@ spec fn position(text: Str, column: Str) -> Int {
   headings.find_where(heading => is_called(heading, column)) else -1
 }
 
+// Whether at least one heading names this column. It says nothing of the rows.
 pub spec fn has_heading(text: Str, column: Str) -> Bool { position(text, column) >= 0 }
 
 // Whether the file is CSV, with a cell in every row for each heading.
@@ -31,7 +32,7 @@ pub spec fn is_well_formed(text: Str) -> Bool {
 }
 
 // Whether the file is well formed, and has just one heading for each of these columns.
-pub spec fn has_columns(text: Str, columns: [Str]) -> Bool {
+pub spec fn is_well_formed_with(text: Str, columns: [Str]) -> Bool {
   headings = table(text).first() else return false
   is_well_formed(text) and every column in columns {
     position(text, column) >= 0 and every i in 0..headings.size {
@@ -127,8 +128,8 @@ fn read_headings(source: Str) -> (csv.Reader, List<Text>) fails Problem {
   (reader, headings)
 }
 
-// Whether the file has at least one heading for each of these columns. Its rows aren't read.
-pub fn has_headings(source: Str, columns: [Str]) -> Bool fails Problem {
+// Reads just the first row, and returns whether each of these columns has a heading there.
+pub fn peek_for_headings(source: Str, columns: [Str]) -> Bool fails Problem {
   claim if succeeds {
     result == every column in columns { has_heading(source, column) }
   }
@@ -154,7 +155,7 @@ pub fn Cursor.new(source: Str, columns: [Str], optional: [Str] = []) -> Cursor f
     every column in columns { optional.has(column) or has_heading(source, column) }
   }
 
-  claim if has_columns(source, columns) and has_one_line_rows(source) { succeeds }
+  claim if is_well_formed_with(source, columns) and has_one_line_rows(source) { succeeds }
 
   (reader, headings) = read_headings(source)
   var positions = List<Int>()

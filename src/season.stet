@@ -24,23 +24,30 @@ spec fn is_filed(by_tag: Map<Text, List<Detection>>, tag: Text, detection: Detec
   by_tag.get(tag) is some(heard) and heard.has(detection)
 }
 
-pub spec fn is_row(river: River, log: Str, at: Int, tag: [u8], detection: Detection) -> Bool {
+// Whether this row of the log is this detection, of the fish with this tag.
+pub spec fn is_detection_in(
+  river: River,
+  log: Str,
+  at: Int,
+  tag: [u8],
+  detection: Detection,
+) -> Bool {
   cell(log, at, "tag") == tag
     and river.is_heard_by(cell(log, at, "receiver"), time_in(log, at, "time"), detection)
 }
 
 // Whether one of the log's rows before `end` is this detection of this fish.
 pub spec fn is_logged(river: River, log: Str, end: Int, tag: Text, detection: Detection) -> Bool {
-  any at in 0..end { is_row(river, log, at, tag, detection) }
+  any at in 0..end { is_detection_in(river, log, at, tag, detection) }
 }
 
 // Whether each of the log's rows before `end` has a tag, and a receiver and a time that can be
 // placed.
 pub spec fn are_sound(river: River, log: Str, end: Int) -> Bool {
   every at in 0..end {
-    cell(log, at, "tag") != ""
-      and cell(log, at, "receiver") != ""
-      and any detection: Detection { is_row(river, log, at, cell(log, at, "tag"), detection) }
+    cell(log, at, "tag") != "" and cell(log, at, "receiver") != "" and any detection: Detection {
+      is_detection_in(river, log, at, cell(log, at, "tag"), detection)
+    }
   }
 }
 
@@ -67,7 +74,7 @@ pub fn Season.read_log(edit self, text: Str) {
     rows.has_one_line_rows(text) and are_sound(@river, text, rows.count(text))
   }
 
-  claim if rows.has_columns(text, ["receiver", "time", "tag"])
+  claim if rows.is_well_formed_with(text, ["receiver", "time", "tag"])
       and rows.has_one_line_rows(text)
       and are_sound(@river, text, rows.count(text)) {
     succeeds
@@ -87,7 +94,7 @@ pub fn Season.read_log(edit self, text: Str) {
 
     detection = @river.locate(row, row.text(0), row.time(1))
     tag = row.text(2)
-    prove is_row(@river, text, row.done - 1, tag, detection)
+    prove is_detection_in(@river, text, row.done - 1, tag, detection)
     @by_tag.get_or_insert(tag, []).push(detection)
   }
 

@@ -27,14 +27,14 @@ pub fn read_list(text: Str) -> TagList {
     rows.has_one_line_rows(text) and has_no_blank(text, rows.count(text))
   }
 
-  claim if rows.has_columns(text, ["tag"])
+  claim if rows.is_well_formed_with(text, ["tag"])
       and not looks_like_log(text)
       and rows.has_one_line_rows(text)
       and has_no_blank(text, rows.count(text)) {
     succeeds
   }
 
-  if rows.has_headings(text, ["receiver", "time"]) {
+  if rows.peek_for_headings(text, ["receiver", "time"]) {
     message = "this looks like a log, not a list of tags: it has a receiver and a time column"
     fail Problem { line: none, message }
   }
