@@ -69,7 +69,9 @@ data Approach {
 // is, so each stop in a lane has a longer approach than the one before.
 type Lanes = Map<(Meters, Range), List<Int>>
 
-// Of the longest routes, returns the one with the least effort, and then the earliest stops.
+// Of the longest routes, returns the one with the least effort. Any tie is settled from the end
+// backward: by the earliest last detection, then the earliest one before that, and so on. So the
+// route that ends earlier wins, even if the other began earlier.
 pub fn longest(track: [Detection], limits: Limits) -> List<Int> {
   proved require detections.are_in_order(track)
   claim is_longest_route(track, result, limits)
@@ -79,7 +81,8 @@ pub fn longest(track: [Detection], limits: Limits) -> List<Int> {
   // The approach to a stop is at `stop + 1`, which leaves room for the start.
   var approaches: List<Approach> = [Approach { size: 1 }]
 
-  // The size of the longest approach before each one.
+  // `records[i]` is the size of the longest of `approaches[..i]`, so it never falls. Since a stop's
+  // approach is at `stop + 1`, `records[stop + 1]` covers just the stops before that stop.
   var records: List<Int> = [0]
 
   // The anchor is the latest stop that can't be skipped, and the lanes have the stops since then.
@@ -150,17 +153,26 @@ fn best_approach(
   // has taken a step for each lane, it's quicker to go by the lanes.
   for from in reverse max(anchor + 1, to - lanes.size)..to {
     best = improved(track, isolated, approaches, best, from, limits)
-    if best.size > records[from + 1] + 1 { return best }
+
+    // A route by way of any stop before `from` is that stop's approach and one stop more. If `best`
+    // is longer than all of those, it's the answer. It has to be strictly longer, since a route of
+    // the same size could still win on effort, or on the tie-break.
+    longest_untried = records[from + 1] + 1
+    if best.size > longest_untried { return best }
   }
 
   if lanes.is_empty() { return best }
 
-  // Staying in one place is a good first guess, and no stop before `earliest` can match that.
+  // Staying in one place is a good first guess, and a longer `best` rules out more lanes below.
   if to < track.size and lanes.get((track[to].place, track[to].range)) is some(own) {
     best = improved_by_lane(track, isolated, approaches, best, own, limits)
   }
 
-  earliest = max(records.partition_point(size => size + 1 < best.size) - 2, 0)
+  // `earliest` is the first stop whose approach, with one stop more, could match `best`. A record
+  // is set by the approach just before it, and an approach is at `stop + 1`, so that stop is two
+  // before the first record that's long enough. The start has no detection, so 0 stands in for it.
+  first_long_record = records.partition_point(size => size + 1 < best.size)
+  earliest = max(first_long_record - 2, 0)
   for (place, range), lane in lanes {
     invariant every stop in 0..earliest { approaches[stop + 1].size < best.size }
     invariant is_real(track, approaches, to, best, limits)

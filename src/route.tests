@@ -55,6 +55,14 @@ test "with nothing to choose between two detections, the earlier is kept" {
   expect kept([(0, 0), (50, 10)]) == [0]
 }
 
+test "a tie is settled from the last stop backward" {
+  expect kept([(0, 0), (50, 200), (50, 400), (0, 600)]) == [1, 2]
+
+  // Both of these end at a station whose range reaches them, so the stop before that decides.
+  track = track_of([(0, 0), (50, 200), (50, 400), (0, 600)]) + [heard(25, 800, range: 25_000)]
+  expect longest(track, limits) == [start, 1, 2, 4, 5]
+}
+
 test "a visit of two detections outweighs any number of isolated ones" {
   expect kept([(0, 0), (0, 200), (0, 400), (50, 500), (50, 510)]) == [3, 4]
 }
