@@ -1,25 +1,62 @@
 # Fish Passage History Builder
 
-`fish-passage` merges river receiver logs into a travel history for each tagged fish. It corrects
-each receiver's clock, discards isolated detections that would need an impossible speed, and lists
-which stations each fish passed and when.
+Fisheries biologists put coded tags in fish, and moor receivers along a river to log each tag that they
+hear. After the season, `fish-passage` merges those logs into a travel history for each fish, which shows
+the stations that it passed and when. It first corrects each receiver's clock for drift. Then it discards
+the isolated detections that would need an impossible speed, and records the reason for each.
 
-## Build and run
+## Try it
+
+The folder example/ has a small season, with two fish and four stations. Run these commands from the top
+of the project to build the program and make the histories:
 
     stet release -o out/fish-passage
     out/fish-passage --stations example/stations.csv --clocks example/clocks.csv \
       --top-speed 2 --out tmp/results example/logs/*.csv
 
-`--top-speed` is in meters per second over the ground, so allow for the current. `--visit-gap` is the
-longest silence within a visit, such as `30m`, and is `1h` unless you give it. `--range` is how far a
-station hears, in whole meters from 0 to 100000, and is 0 unless you give it. `--tags` names a list of
-the study's own tags, to keep their histories apart from garbled codes and other studies' fish.
+The program prints this summary:
+
+    Fish: 2
+    Detections: 7 kept, 1 discarded, 0 repeated
+    Visits: 5, with 0 marked too_fast, 0 marked disputed and 0 marked outside_clock_checks
+
+It writes a row for each visit to a station in tmp/results/histories.csv:
+
+    tag,visit,station,km,arrived,departed,detections,speed_m_s,notes
+    A69-101,1,Estuary,0,2026-05-10T20:00:00.000Z,2026-05-10T20:02:00.000Z,2,,
+    A69-101,2,Bridge,4,2026-05-11T00:00:00.000Z,2026-05-11T00:00:00.000Z,1,0.281,
+    A69-101,3,Weir,4.5,2026-05-11T00:12:00.500Z,2026-05-11T00:12:00.500Z,1,0.694,
+    A69-101,4,Lake,60,2026-05-13T06:00:00.000Z,2026-05-13T06:30:00.000Z,2,0.287,
+    A69-102,1,Estuary,0,2026-05-12T08:00:00.000Z,2026-05-12T08:00:00.000Z,1,,
+
+By the receivers' own clocks, A69-101 reached Weir before Bridge, so it seemed to turn around. The
+corrected times show that it didn't. The receiver at Lake also logged it between those two stations, which
+is impossible, so that detection is in tmp/results/discards.csv with this reason:
+
+    isolated: 56 km from Bridge at 2026-05-11T00:00:00.000Z in 300 s needs 186.667 m/s (top speed 2 m/s)
+
+## Run it on your own season
+
+Name your logs on the command line, with these options. The first four are required.
+
+| Option | What it gives |
+|-|-|
+| `--stations FILE` | This file says where each station and its receivers are. |
+| `--clocks FILE` | This file pairs each receiver's time with the true time. |
+| `--top-speed M/S` | This is the fastest that a fish can travel, in meters per second over the ground, so allow for the current. |
+| `--out FOLDER` | The results go in this folder, and replace its last ones. |
+| `--visit-gap TIME` | This is the longest silence within a visit, such as `30m`. It's `1h` unless you give it. It also decides which detections are isolated. |
+| `--range METERS` | This is how far a station hears, in whole meters from 0 to 100000. It's 0 unless you give it. |
+| `--tags FILE` | This file lists the study's own tags, to keep their histories apart from garbled codes and other studies' fish. |
 
 The exit code is 1 for a mistake in an input, 2 for a wrong option or a file that can't be read, and
-3 if the results can't be saved. Ten million detections take 3 to 4 seconds and 900 MB, or about
-10 seconds if they're all isolated. It takes longer if hundreds of stations hear one tag by turns.
+3 if the results can't be saved.
 
-## What goes in
+Ten million detections take 3 to 4 seconds, or about 10 if they're all isolated. It takes longer if
+hundreds of stations hear one tag by turns. Memory grows with the largest log. Ten million detections in
+one log took 1.0 to 1.3 GB, and 2.7 GB when each was a visit by itself.
+
+### What goes in
 
 Each input is a UTF-8 CSV file with these headings, in any order. Other columns are ignored.
 
@@ -42,7 +79,7 @@ sheet has both, rename one.
 An input is refused if any cell or heading has a line break in it, since a stray `"`, such as a ditto
 mark, would hide the rows down to the next one.
 
-## What comes out
+### What comes out
 
 The `--out` folder gets two files, or three with `--tags`. They're sorted by tag and then by time,
 with times in UTC.
@@ -51,58 +88,27 @@ with times in UTC.
 is measured from the fish's last kept detection before it, whichever visit that's in. `speed_m_s` is
 that move's speed, and is blank if the two stations overlap.
 
-    tag,visit,station,km,arrived,departed,detections,speed_m_s,notes
-    A69-101,1,Estuary,0,2026-05-10T20:00:00.000Z,2026-05-10T20:02:00.000Z,2,,
-    A69-101,2,Bridge,4,2026-05-11T00:00:00.000Z,2026-05-11T00:00:00.000Z,1,0.281,
-    A69-101,3,Weir,4.5,2026-05-11T00:12:00.500Z,2026-05-11T00:12:00.500Z,1,0.694,
-    A69-101,4,Lake,60,2026-05-13T06:00:00.000Z,2026-05-13T06:30:00.000Z,2,0.287,
-    A69-102,1,Estuary,0,2026-05-12T08:00:00.000Z,2026-05-12T08:00:00.000Z,1,,
-
-With `--tags`, it has only the listed tags, and **unlisted.csv** has the other tags' histories, with
-the same columns, to pass on to their owners. Either may have only its headings.
-
-A run with `--tags` replaces any unlisted.csv in the folder. A run without removes it only if it begins
-with the histories' heading line, byte for byte, since old histories wouldn't belong with the new
-results. Anything else by that name stays, including any symbolic link, with a warning on standard
-error, or with none if it's one of the run's inputs.
+With `--tags`, histories.csv has only the listed tags, and **unlisted.csv** has the other tags'
+histories, with the same columns, to pass on to their owners. Either may have only its headings.
 
 **discards.csv** has a row for each discarded detection of any tag, listed or not, with its receiver,
-its logged and corrected times, and a reason such as this one:
+its logged and corrected times, and the reason.
 
-    isolated: 56 km from Bridge at 2026-05-11T00:00:00.000Z in 300 s needs 186.667 m/s (top speed 2 m/s)
+The column `notes` may have these words, in this order. A discard can only have the last.
 
-`notes` may have these words, in this order. A discard can only have the last.
+- `too_fast` means that the move to this visit is impossible, but has no isolated detection to blame.
+- `disputed` means that the discards whose reasons name one of this visit's detections number at least
+  two, and at least as many as its own detections. The visit may be what's false, so look at those discards.
+- `enclosed` means that another visit of this fish arrived strictly earlier and departed strictly later.
+  The fish may only have been heard from there, and never have passed this station.
+- `outside_clock_checks` means that the row depends on a time that's only an estimate.
 
-- `too_fast`: the move to this visit is impossible, but has no isolated detection to blame.
-- `disputed`: the discards whose reasons name one of this visit's detections number at least two, and
-  at least as many as its own detections. The visit may be what's false, so look at those discards.
-- `enclosed`: another visit of this fish arrived strictly earlier and departed strictly later. The
-  fish may only have been heard from there, and never have passed this station.
-- `outside_clock_checks`: the row depends on a time that's only an estimate.
-
-A summary is printed too:
-
-    Fish: 2
-    Detections: 7 kept, 1 discarded, 0 repeated
-    Visits: 5, with 0 marked too_fast, 0 marked disputed and 0 marked outside_clock_checks
-
-If any station's range is above 0, it has a fourth line, such as `Enclosed visits: 1`.
+If any station's range is above 0, the summary has a fourth line, such as `Enclosed visits: 1`.
 
 With `--tags`, `Detections` counts every tag, while `Fish`, `Visits` and `Enclosed visits` count only
 what's in histories.csv. One more line comes last:
 
     Tags: 2 listed but not heard, 1 heard but not listed
-
-### Running again
-
-A run replaces the folder's last results, and each new one keeps the permissions of the old one. They're
-first written as hidden drafts, such as `.fish-passage-draft-histories.csv`, which are never more open
-than that. So the disk needs room for the old results and the new at once. If a draft can't be written,
-the exit code is 3, and the old results stay as they were.
-
-If a run is killed, or fails as it puts the drafts in place, histories may be missing, but they never
-lie beside another run's discards. A failure's message then says that the old histories are gone. The
-next run removes any drafts that were left.
 
 ## The rules
 
@@ -127,14 +133,21 @@ next run removes any drafts that were left.
 
 ## Limits
 
+### False detections
+
 - **Between two lone detections that rule each other out, the choice is a guess.** The journey with
-  the most detections is kept, then the one with the least effort, and then the one with the earlier
-  detections. The discard names the detection that was kept in its place.
+  the most detections is kept, then the one with the least effort, and then the one that ends earlier,
+  even if the other began earlier. The discard names the detection that was kept in its place.
 - **False detections can confirm each other.** Two at one station within the gap aren't isolated,
   even if they're one ping that two receivers heard. They stay, and outweigh any number of isolated
   good ones that are out of their reach. Isolated false ones that agree with each other can also
   displace good ones, if there are as many of them. `disputed` shows some of these cases, but a visit
   that only one discard names has no such note.
+- **One ping in two exports can confirm itself,** if one has its fraction of a second and the other
+  doesn't. The times differ, so they count as two detections, and neither is isolated.
+- **A longer `--visit-gap` can discard a good journey,** since it makes fewer detections isolated. Two
+  false ones at one station, five hours apart, confirm each other with `--visit-gap 5h`. They then
+  outweigh the isolated good ones that are out of their reach.
 - **An impossible move stands if neither end is isolated,** and is marked `too_fast`. Two stations
   that hear a fish by turns give a run of such visits, if their ranges are set too short.
 - **Only moves between consecutive kept detections are judged.** So a detection at a station with a
@@ -142,21 +155,56 @@ next run removes any drafts that were left.
   time. All three are then kept with no `too_fast`, even if one of them is false.
 - **A false detection can stay because its station overlaps the one where the fish is.** The distance
   between the two is 0, so no move between them is impossible.
+
+### Clocks
+
 - **A receiver has one station, and one clock that only runs forward.** If it's moved or its clock is
   reset, give it a new name from then on.
+- **A wrong clock check may get no warning.** One that's an hour out, as with summer time, gets none if
+  the checks are 41 days or more apart. A lone check never gets one, however wrong it is.
+- **If a receiver's only checks are close together, they set its rate for the season.** So a clock that's
+  misread by a second can move a later detection by hours, with no sign but `outside_clock_checks`.
+
+### Inputs
+
+- **There's no warning** for a log that's cut short inside its last tag, or for a no-break space
+  beside a tag. Each makes a new fish. Nor is there one for an old discards.csv that's given as a log.
+  Its times are corrected twice, so a false detection can confirm itself.
+- **A no-break space or a cut in the list of tags sends a study's fish to unlisted.csv,** since the
+  damaged tag no longer matches. Only the summary's counts show it.
+- **An input is refused, with exit 2, if its path goes through a symbolic link that leads out of the
+  `--out` folder.** That can happen with `--out .`, if the logs are linked from another disk. Another
+  folder works, such as `--out results`.
+
+## How the results are saved
+
+A run replaces the folder's last results, and each new one keeps the permissions of the old one. They're
+first written as hidden drafts, such as `.fish-passage-draft-histories.csv`, which are never more open
+than that. So the disk needs room for the old results and the new at once. If a draft can't be written,
+the exit code is 3, and the old results stay as they were.
+
+If a run is killed, or fails as it puts the drafts in place, histories may be missing, but they never
+lie beside another run's discards. A failure's message then says that the old histories are gone. The
+next run removes any drafts that were left.
+
+A run with `--tags` replaces any unlisted.csv in the folder. A run without removes it only if it begins
+with the histories' heading line, byte for byte, since old histories wouldn't belong with the new
+results. Anything else by that name stays, including any symbolic link, with a warning on standard
+error, or with none if it's one of the run's inputs.
+
+Saving has two limits:
+
 - **An old unlisted.csv is only known by its heading line.** So without `--tags`, old histories stay if
   their headings were edited, even by a spreadsheet that only changed the line's end. And a file of your
   own with those very headings is removed.
 - **A result with no old file gets the usual permissions,** even if that file was private until a run
   without `--tags`, or one that was cut short, removed it. To be sure, make the folder private. And if
   you may not give a new result the old one's group or access list, its permissions are narrowed.
-- **There's no warning** for a log that's cut short inside its last tag, or for a no-break space
-  beside a tag. Each makes a new fish. Nor is there one for an old discards.csv that's given as a log.
-  Its times are corrected twice, so a false detection can confirm itself.
 
 ## What's proved, and what's tested
 
-These are proved for every input, of a run that doesn't crash or run out of memory.
+The compiler proves these statements for every input, as long as the run doesn't crash or run out of
+memory. What's only tested comes after them.
 
 **Reading**
 
@@ -190,7 +238,8 @@ These are proved for every input, of a run that doesn't crash or run out of memo
   Each discard has a kept detection that the fish couldn't have swum to or from. No smaller set of
   discards would keep the rules.
 - No impossible move is left with an isolated detection at either end.
-- A visit is found to be `disputed`, or `enclosed`, exactly when its rule above says.
+- A visit is found to be `too_fast` exactly when the move to it is impossible, and `disputed` or
+  `enclosed` exactly when its rule above says.
 
 **Good detections survive**
 
@@ -232,31 +281,35 @@ the other by way of detections in between.
   such a file. Then the drafts become discards.csv, unlisted.csv (only if there's a list) and
   histories.csv, in that order. Apart from the drafts, no other file is saved or removed.
 
-### Where the proofs stop
+### What's only tested
 
 Good detections that are isolated may be discarded if they don't outvote the false ones, if a false
 one isn't isolated, or if the good ones themselves need more than the top speed. The proofs take the
-CSV library's claims as given. These are only tested:
+CSV library's claims as given. These statements are tested, but not proved:
 
-- That the named files can be opened, and that a run with sound inputs goes on to save its results
-  in the `--out` folder, under those three names.
-- Turning a cell's text into a time, a km or a range, including a blank range, and the options into
-  a top speed, a gap and a range.
-- That with every range 0, the results are those of the rules without ranges.
-- That sound stations and clock checks are accepted, and the message for each mistake.
-- The warnings about clock checks.
-- The choice by least effort, which kept detection a reason names, and the order of detections at
-  one instant.
-- That an impossible move which stands is always marked `too_fast`.
-- Writing the visits and discards as rows, with their times, speeds, notes and reasons, and the summary.
-- That a long run of isolated detections is judged promptly.
-- That a run without `--tags` does find an old unlisted.csv, and warns of one that it leaves.
-- That the order of saving is enough when a run is killed, the disk fails or two runs overlap.
-- That a failed save leaves no drafts, and says when the old histories are gone.
-- The permissions of the results and their drafts.
+- The named files can be opened, and a run with sound inputs goes on to save its results in the `--out`
+  folder, under those three names.
+- A cell's text is turned into the right time, km or range, including a blank range, and the options
+  into the right top speed, gap and range.
+- With every range 0, no visit is `enclosed`, and the results are as if no range had been given.
+- Sound stations and clock checks are accepted, and each mistake gets the right message and exit code.
+- Clock checks get a warning just when the rule says.
+- The journey with the least effort is chosen, and ties are settled as the limits say. Each reason names
+  the right kept detection, and detections at one instant are put in a fixed order.
+- An impossible move that stands always begins a visit, so it's always marked `too_fast`.
+- The visits and discards are written as the right rows, with their times, speeds, notes and reasons,
+  and the summary counts them correctly. That includes finding which rows are `outside_clock_checks`.
+- A long run of isolated detections is judged promptly.
+- A run without `--tags` does find an old unlisted.csv, and warns of one that it leaves.
+- The order of saving is enough when a run is killed, the disk fails or two runs overlap.
+- A failed save leaves no drafts, and says when the old histories are gone.
+- The results and their drafts have the right permissions.
 
 src/model.tests compares the files and the summary, whole, with a model that tries every choice of
 discards. It draws receivers with one to four checks, times outside the checks, drifts that need
 rounding, logs that overlap and lists of tags, each with ranges and without. test/season.py checks
 that the built program recovers a simulated season from 800,000 detections, and divides it by a
 tagging sheet. test/dam.py checks that it recovers 300 fish that pass stations which overlap.
+The tests in src/command/ run the whole command on a simulated machine, whose disk can fail.
+
+To check all of this yourself, run `stet prove --thorough`, and then `stet test --thorough --scripts`.
