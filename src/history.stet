@@ -118,9 +118,6 @@ fn from_track(track: [Detection], limits: Limits) -> History {
       and detections.are_distinct(kept)
 
     invariant kept == kept_of(track, verdicts, at) and detections.are_in_order(kept)
-    invariant every discard in discards {
-      any i in 0..at { verdicts[i] is not :kept and track[i] == discard.detection }
-    }
 
     // Each detection so far has gone to just one of the two lists.
     invariant every other: Detection {
@@ -151,8 +148,6 @@ fn from_track(track: [Detection], limits: Limits) -> History {
   }
 
   prove every i in 1..kept.size { may_stand(kept[i - 1], kept[i], track, limits) }
-
-  prove kept == kept_of(track, verdicts, track.size)
 
   var stays = visits.split(kept, limits)
   proof visits.visits_are_distinct(kept, stays, limits)

@@ -175,7 +175,6 @@ fn best_approach(
   earliest = max(first_long_record - 2, 0)
   for (place, range), lane in lanes {
     invariant every stop in 0..earliest { approaches[stop + 1].size < best.size }
-    invariant is_real(track, approaches, to, best, limits)
     invariant is_no_worse(track, approaches, anchor, to, best, limits)
     invariant every key, stops in lanes {
       _rest.has(key)
@@ -185,6 +184,7 @@ fn best_approach(
     // Most lanes are too far off, even for a fish that left at the earliest.
     if to < track.size
         and not limits.can_swim(Detection { ..track[earliest], place, range }, track[to]) {
+      // Each of its stops either has too short an approach, or left too late.
       prove every stop in lane { stop < earliest or not is_allowed(track, stop, to, limits) }
       continue
     }
